@@ -1,0 +1,17 @@
+# Notes
+
+## Open questions about the spec
+- **Who records a repair?** The spec doesn't say. Only inspectors do, so that it takes two people to bring the speed back up: one to record the repair, and a supervisor to lift the restriction.
+- **Who adds tracks and accounts?** The spec doesn't say. An admin does, who can't record findings or lift restrictions.
+- **Which restriction is responsible when two have the same speed?** Segments break only where the limit changes, so one segment can have several causes, end to end. Where equal restrictions overlap, the one that was placed first is named.
+- **Can a repaired defect get a new restriction?** No, since the old repair would let it be lifted at once. The inspector logs a new defect.
+- **How is a mistaken restriction withdrawn?** The spec allows no lift without a repair, so an inspector records a repair that says what happened. That goes for a restriction that hasn't started yet, too.
+- **Can a trip cross tracks, or a track have several normal speeds?** No. A track has one normal speed, and a trip runs along one track, in either direction. A longer journey is one request for each track.
+
+## Rules that must always hold
+1. A train is never given a speed above a restriction in force on that ground, or above the track's normal speed.
+2. A train is never slowed without a reason: each slow stretch names the restriction and the defect responsible, and normal speed returns where no restriction remains.
+3. A trip's segments cover all of it, in order, and break exactly where the limit changes.
+4. No restriction is lifted until its defect has a recorded repair, and lifting one leaves every other in force.
+5. The record of who placed and who lifted a restriction is never lost or rewritten.
+6. Only inspectors record findings, only supervisors lift restrictions, and dispatchers change nothing.
