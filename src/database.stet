@@ -1,0 +1,26 @@
+// The tables, and the rules that the database keeps whichever route or program writes to it.
+import server/db
+import server/idempotency_sql
+
+pub type Migrations {}
+
+// At startup the server runs any of these that it hasn't run before. To change a table, add a step
+// at the end, and never edit one that has run.
+pub Migrations is db.Schema {
+  steps = [
+    db.app_id("7a51ccff47a75f75"),
+    idempotency_sql.create_table,
+    db.step(
+      "create_track",
+      """
+        create table track (
+          id bigserial primary key,
+          name text not null unique,
+          from_milepost numeric(8, 3) not null,
+          to_milepost numeric(8, 3) not null,
+          normal_mph integer not null check (normal_mph between 1 and 500),
+          check (0 <= from_milepost and from_milepost < to_milepost))
+        """,
+    ),
+  ]
+}

@@ -1,0 +1,33 @@
+// What the scenes share. They run the real server beside an empty database, on a simulated network
+// and a clock that starts on 2027-03-01 just after 09:00 UTC.
+import json
+import server/db { Schema }
+import server/scenarios { Reply, TestClient, as_user }
+import server/test_db
+import ./database
+import ./main
+import ./values { Miles }
+
+const admin_token: Str = "the admin's token for tests"
+
+pub fn with_server(scene: fn()) {
+  test_db.run(main.main, database.Migrations.steps, settings: ["ADMIN_TOKEN={admin_token}"], scene)
+}
+
+pub fn with_token(name: Str, token: Str) -> TestClient {
+  as_user(name).with_header("authorization", "Bearer {token}")
+}
+
+pub fn admin() -> TestClient { with_token("admin", admin_token) }
+
+pub fn is_refused(reply: Reply, status: Int, code: Str) -> Bool {
+  reply.status() == status and reply.text_at("code") == code
+}
+
+pub fn range(from: Miles, to: Miles) -> json.Writer {
+  json.object().put("from_milepost", from).put("to_milepost", to)
+}
+
+pub fn post_track(name: Str, from: Miles = 0, to: Miles = 100, mph: Int = 60) -> Reply {
+  admin().post("/tracks", range(from, to).put("name", name).put("normal_mph", mph).finish())
+}

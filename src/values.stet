@@ -1,0 +1,12 @@
+// The values that callers send. Each is checked against its type as the request is read.
+
+// A distance along a line in miles, exact to a thousandth.
+pub type Miles = Decimal(3)
+pub type Milepost = Miles where 0 <= it < 100_000
+
+// A limit of 0 stops trains.
+pub type Mph = Int where 0 <= it <= 500
+pub type NormalMph = Mph where it >= 1
+
+pub type Name = Text
+  where not it.is_blank() and it.char_count() <= 100, "must have 1 to 100 characters"
