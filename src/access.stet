@@ -1,29 +1,66 @@
 // Who is calling, and what they may do. A statement can only take a table from one of these
 // functions, and each that allows a write asks for the caller who may make it.
 
+import json { Json }
 import keys
-import sql
+import sql { Row }
 import server/auth
 import server/http { Staff }
-import server/row_ids
+import server/row_ids { Id }
 import server/tables
 
 // ## Callers
 
 // The library knows a role by its position here.
 pub type Role = dispatcher | inspector | supervisor | admin
+pub Role is Json
+pub Role is Row
 
 pub type Admin = Staff<Text>
 
+// A migration adds this account.
 const admin_id = 1
 
-// The admin's token is a setting.
+data TokenOwner is Row { id: Int, role: Role }
+
+// The admin's token is a setting. Every other is stored, as its hash.
 pub fn sign_in(request: http.SignInRequest, admin_token: keys.Key) -> auth.SignIn<Text> {
   proof = auth.verify_key("ADMIN_TOKEN", request.bearer(), admin_token) catch e {
     return auth.key_unavailable(e)
   }
 
-  auth.by_proof_lookup(proof, _ => :found("{admin_id}", Int(Role.admin)))
+  if proof is not none {
+    return auth.by_proof_lookup(proof, _ => :found("{admin_id}", Int(Role.admin)))
+  }
+
+  auth.by_hash(request.bearer(), hash => {
+    owner = Accounts.whole().find_by_token<TokenOwner>("token_hash", hash) else return :unknown
+    :found("{owner.id}", Int(owner.role))
+  })
+}
+
+// ## Accounts
+
+// Records name an account by its id, so who that is never changes.
+pub type Accounts {}
+
+Accounts is tables.Shared {
+  name = "account"
+  fixed = ["name", "role"]
+}
+
+pub Accounts is row_ids.Table {
+  Key = Int
+  fn column() -> row_ids.Column { Accounts.whole().ids_in("id") }
+}
+
+pub data Account is Json, Row { id: Id<Accounts>, name: Text, role: Role }
+
+pub fn accounts() -> sql.Rows<Account> { "select id, name, role from {Accounts.rows()}" }
+
+// This leaves out the admin's own account, whose token is a setting.
+pub fn accounts_to_manage(_admin: Admin) -> sql.Writable<Accounts, sql.Everyone> {
+  Accounts.rows().where("id <> {admin_id}")
 }
 
 // ## Tracks

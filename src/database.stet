@@ -22,5 +22,16 @@ pub Migrations is db.Schema {
           check (0 <= from_milepost and from_milepost < to_milepost))
         """,
     ),
+    db.step(
+      "create_account",
+      """
+        create table account (
+          id bigserial primary key,
+          name text not null,
+          role text not null check (role in ('dispatcher', 'inspector', 'supervisor', 'admin')),
+          token_hash bytea unique check (token_hash is null or role <> 'admin'));
+        insert into account (name, role) values ('admin', 'admin')
+        """,
+    ),
   ]
 }

@@ -4,6 +4,7 @@ import json
 import server/db { Schema }
 import server/scenarios { Reply, TestClient, as_user }
 import server/test_db
+import ./access { Role }
 import ./database
 import ./main
 import ./values { Miles }
@@ -30,4 +31,10 @@ pub fn range(from: Miles, to: Miles) -> json.Writer {
 
 pub fn post_track(name: Str, from: Miles = 0, to: Miles = 100, mph: Int = 60) -> Reply {
   admin().post("/tracks", range(from, to).put("name", name).put("normal_mph", mph).finish())
+}
+
+pub fn hire(name: Str, role: Role) -> TestClient {
+  body = json.object().put("name", name).put("role", role).finish()
+  id = admin().post("/accounts", body).int_at("id")
+  with_token(name, admin().post("/accounts/{id}/token", "").text_at("token"))
 }

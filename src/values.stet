@@ -1,4 +1,5 @@
 // The values that callers send. Each is checked against its type as the request is read.
+import server/owned
 
 // A distance along a line in miles, exact to a thousandth.
 pub type Miles = Decimal(3)
@@ -10,3 +11,6 @@ pub type NormalMph = Mph where it >= 1
 
 pub type Name = Text
   where not it.is_blank() and it.char_count() <= 100, "must have 1 to 100 characters"
+
+// A list's `after` and `limit`, from the query string.
+pub type Paging = owned.Wanted<100>

@@ -1,0 +1,39 @@
+import server/scenarios { anonymous }
+import ./scenes { admin, hire, is_refused, with_server, with_token }
+
+with scenarios
+
+test "anyone who is signed in can look up who an account is" {
+  with_server(() => {
+    dee = hire("Dee", :dispatcher)
+    expect dee.get("/accounts/2").body == `{"id":2,"name":"Dee","role":"dispatcher"}`
+    expect dee.get("/accounts").json_at("items.0") == `{"id":1,"name":"admin","role":"admin"}`
+    expect dee.get("/accounts/3").status() == 404
+    expect anonymous().get("/accounts").status() == 401
+    expect with_token("stranger", "a token that was never issued").get("/accounts").status() == 401
+  })
+}
+
+test "a token ends when it's replaced or revoked" {
+  with_server(() => {
+    first = hire("Ida", :inspector)
+    second = with_token("Ida", admin().post("/accounts/2/token", "").text_at("token"))
+    expect first.get("/accounts").status() == 401 and second.get("/accounts").status() == 200
+    expect admin().delete("/accounts/2/token").status() == 204
+    expect second.get("/accounts").status() == 401
+    expect admin().get("/accounts/2").text_at("name") == "Ida"
+    expect admin().delete("/accounts/3/token").status() == 404
+  })
+}
+
+test "no stored token has the admin's rights" {
+  with_server(() => {
+    expect is_refused(
+      admin().post("/accounts", `{"name":"Al","role":"admin"}`),
+      400,
+      "reserved_role",
+    )
+    expect admin().post("/accounts/1/token", "").status() == 404
+    expect hire("Sam", :supervisor).post("/accounts/2/token", "").status() == 403
+  })
+}
