@@ -77,4 +77,5 @@ pub Tracks is row_ids.Table {
   fn column() -> row_ids.Column { Tracks.whole().ids_in("id") }
 }
 
+pub fn tracks() -> sql.Rows<Tracks> { Tracks.rows().read_only() }
 pub fn tracks_to_manage(_admin: Admin) -> sql.Writable<Tracks, sql.Everyone> { Tracks.rows() }

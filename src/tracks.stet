@@ -2,16 +2,21 @@
 import error
 import json { Json }
 import sql { Row }
-import server/db { Tx }
-import server/http { Created }
+import server/db { Page, Tx }
+import server/http { Created, SignedIn }
 import server/row_ids { Id }
 import server/verbs { Verbs }
 import ./access { Admin, Tracks }
-import ./values { Milepost, Name, NormalMph }
+import ./values { Milepost, Name, NormalMph, Paging }
 
-pub fn add_routes(edit router: http.Router<Text>) { router.change("POST /tracks", add_track) }
+pub fn add_routes(edit router: http.Router<Text>) {
+  router.change("POST /tracks", add_track)
+  router.read("GET /tracks", list_tracks)
+  router.read("GET /tracks/:id", show_track)
+  router.change("PATCH /tracks/:id", set_normal_speed)
+}
 
-data Track is Json, Row {
+pub data Track is Json, Row {
   id: Id<Tracks>,
   name: Text,
   from_milepost: Milepost,
@@ -37,4 +42,21 @@ fn add_track(admin: Admin, edit tx: Tx, new: NewTrack) -> Created<Track> {
     on conflict (name) do nothing returning *
     """)
   Created(added else fail error.conflict("another track has that name", code: "name_taken"))
+}
+
+fn list_tracks(_: SignedIn<Text>, paging: Paging) -> Page<Track> {
+  db.page<Track>(access.tracks(), "id", paging.page())
+}
+
+fn show_track(_: SignedIn<Text>, id: Int) -> Track {
+  error.found(db.find<Track>(access.tracks(), id))
+}
+
+data NewSpeed is Json { normal_mph: NormalMph }
+
+fn set_normal_speed(admin: Admin, edit tx: Tx, id: Int, new: NewSpeed) -> Track {
+  error.found(tx.execute_one<Track>("""
+    update {access.tracks_to_manage(admin)} set normal_mph = {new.normal_mph} where id = {id}
+    returning *
+    """))
 }

@@ -1,5 +1,5 @@
 import server/scenarios { anonymous }
-import ./scenes { post_track, admin, is_refused, with_server }
+import ./scenes { admin, hire, post_track, is_refused, with_server }
 
 with scenarios
 
@@ -30,5 +30,27 @@ test "a milepost is never rounded" {
   with_server(() => {
     body = `{"name":"Main","from_milepost":0.0005,"to_milepost":5,"normal_mph":60}`
     expect admin().post("/tracks", body).text_at("field") == "from_milepost"
+  })
+}
+
+test "tracks are listed a page at a time" {
+  with_server(() => {
+    dee = hire("Dee", :dispatcher)
+    for name in ["Main", "Branch", "Yard"] { _ = post_track(name) }
+    first = dee.get("/tracks?limit=2")
+    expect first.int_at("items.size") == 2
+    expect dee.get("/tracks?after={first.text_at("next")}").text_at("items.0.name") == "Yard"
+    expect dee.get("/tracks/2").text_at("name") == "Branch"
+    expect dee.get("/tracks/4").status() == 404
+  })
+}
+
+test "the admin can change a track's normal speed, but not its extent" {
+  with_server(() => {
+    _ = (post_track("Main"), post_track("Branch"))
+    expect admin().patch("/tracks/1", `{"normal_mph":40}`).int_at("normal_mph") == 40
+    expect admin().get("/tracks/2").int_at("normal_mph") == 60
+    expect admin().patch("/tracks/1", `{"normal_mph":40,"to_milepost":5}`).status() == 400
+    expect admin().patch("/tracks/3", `{"normal_mph":40}`).status() == 404
   })
 }
