@@ -1,22 +1,45 @@
 // Who is calling, and what they may do. A statement can only take a table from one of these
 // functions, and each that allows a write asks for the caller who may make it.
 
+import error
 import json { Json }
 import keys
 import sql { Row }
 import server/auth
-import server/http { Staff }
+import server/http { SignedIn, Staff }
 import server/row_ids { Id }
 import server/tables
+import server/verbs
 
 // ## Callers
 
-// The library knows a role by its position here.
+// The library knows a role by its position here. No role has the rights of another.
 pub type Role = dispatcher | inspector | supervisor | admin
 pub Role is Json
 pub Role is Row
 
 pub type Admin = Staff<Text>
+
+pub check Inspector { pub id: Int }
+
+pub Inspector is verbs.Caller<Text> {
+  checks = roles_other_than(:inspector)
+  fn admit(take by: SignedIn<Text>, _given: (), edit _tx: verbs.NoDatabase) -> Inspector {
+    Inspector { id: account_in_role(by, :inspector) }
+  }
+}
+
+fn roles_other_than(allowed: Role) -> List<Str> {
+  Role.all.filter(role => role != allowed).map(role => role.name)
+}
+
+// Returns the caller's account id, or refuses a caller who has any other role.
+fn account_in_role(caller: SignedIn<Text>, role: Role) -> Int {
+  claim succeeds == (caller.role == Int(role))
+
+  if caller.role != Int(role) { fail error.forbidden("your role doesn't allow this") }
+  caller.id.to_int() else panic("sign_in names each caller by their account's id")
+}
 
 // A migration adds this account.
 const admin_id = 1
@@ -79,3 +102,19 @@ pub Tracks is row_ids.Table {
 
 pub fn tracks() -> sql.Rows<Tracks> { Tracks.rows().read_only() }
 pub fn tracks_to_manage(_admin: Admin) -> sql.Writable<Tracks, sql.Everyone> { Tracks.rows() }
+
+// ## Defects
+
+pub type Defects {}
+Defects is tables.Shared { name = "defect" }
+
+pub Defects is row_ids.Table {
+  Key = Int
+  fn column() -> row_ids.Column { Defects.whole().ids_in("id") }
+}
+
+pub fn defects() -> sql.Rows<Defects> { Defects.rows().read_only() }
+
+pub fn defects_to_log(inspector: Inspector) -> sql.Writable<Defects, sql.Everyone> {
+  Defects.rows().restrict_to("logged_by = {inspector.id}")
+}

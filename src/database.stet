@@ -1,5 +1,6 @@
 // The tables, and the rules that the database keeps whichever route or program writes to it.
 import server/db
+import server/db_rules
 import server/idempotency_sql
 
 pub type Migrations {}
@@ -33,5 +34,20 @@ pub Migrations is db.Schema {
         insert into account (name, role) values ('admin', 'admin')
         """,
     ),
+    db.step(
+      "create_defect",
+      """
+        create table defect (
+          id bigserial primary key,
+          track_id bigint not null references track,
+          milepost numeric(8, 3) not null,
+          description text not null,
+          logged_by bigint not null references account,
+          logged_at timestamptz not null default now(),
+          unique (track_id, id))
+        """,
+    ),
+    db_rules.on_update("defect_is_final", "defect", "false"),
+    db_rules.on_delete("defect_is_kept", "defect", "false"),
   ]
 }

@@ -11,11 +11,13 @@ import server/http
 import ./access { Role }
 import ./accounts
 import ./database
+import ./defects
 import ./tracks
 
 fn add_routes(edit router: http.Router<Text>) {
   accounts.add_routes(edit router)
   tracks.add_routes(edit router)
+  defects.add_routes(edit router)
   router.health("/healthz", () => true)
 }
 

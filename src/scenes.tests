@@ -38,3 +38,28 @@ pub fn hire(name: Str, role: Role) -> TestClient {
   id = admin().post("/accounts", body).int_at("id")
   with_token(name, admin().post("/accounts/{id}/token", "").text_at("token"))
 }
+
+pub data Crew { inspector: TestClient, supervisor: TestClient, dispatcher: TestClient }
+
+// Starts with track 1, which runs from milepost 0 to 100 at 60 mph, and accounts 2 to 4.
+pub fn with_crew(scene: fn(Crew)) {
+  with_server(() => {
+    _ = post_track("Main")
+    scene(Crew {
+      inspector: hire("Ida", :inspector),
+      supervisor: hire("Sam", :supervisor),
+      dispatcher: hire("Dee", :dispatcher),
+    })
+  })
+}
+
+pub fn post_defect(by: TestClient, milepost: Miles, track_id: Int = 1) -> Reply {
+  body = json.object().put("milepost", milepost).put("description", "cracked rail").finish()
+  by.post("/tracks/{track_id}/defects", body)
+}
+
+// The ids on a list's first page.
+pub fn listed(path: Str) -> List<Int> {
+  page = admin().get(path)
+  List.filled_by(page.int_at("items.size"), i => page.int_at("items.{i}.id"))
+}

@@ -24,6 +24,15 @@ pub data Track is Json, Row {
   normal_mph: NormalMph,
 }
 
+// Refuses a milepost that isn't on the track. Both of its ends are.
+pub fn Track.check_has(self, milepost: Milepost) {
+  claim succeeds == (@from_milepost <= milepost <= @to_milepost)
+
+  if milepost < @from_milepost or milepost > @to_milepost {
+    fail error.bad_request("that milepost isn't on the track", code: "off_track")
+  }
+}
+
 data NewTrack is Json {
   name: Name,
   from_milepost: Milepost,

@@ -12,5 +12,8 @@ pub type NormalMph = Mph where it >= 1
 pub type Name = Text
   where not it.is_blank() and it.char_count() <= 100, "must have 1 to 100 characters"
 
+pub type Description = Text
+  where not it.is_blank() and it.char_count() <= 1_000, "must have 1 to 1,000 characters"
+
 // A list's `after` and `limit`, from the query string.
 pub type Paging = owned.Wanted<100>
