@@ -118,3 +118,14 @@ pub fn defects() -> sql.Rows<Defects> { Defects.rows().read_only() }
 pub fn defects_to_log(inspector: Inspector) -> sql.Writable<Defects, sql.Everyone> {
   Defects.rows().restrict_to("logged_by = {inspector.id}")
 }
+
+// ## Restrictions
+
+pub type Restrictions {}
+Restrictions is tables.Shared { name = "restriction" }
+
+pub fn restrictions() -> sql.Rows<Restrictions> { Restrictions.rows().read_only() }
+
+pub fn restrictions_to_place(inspector: Inspector) -> sql.Writable<Restrictions, sql.Everyone> {
+  Restrictions.rows().restrict_to("placed_by = {inspector.id}")
+}

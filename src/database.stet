@@ -49,5 +49,25 @@ pub Migrations is db.Schema {
     ),
     db_rules.on_update("defect_is_final", "defect", "false"),
     db_rules.on_delete("defect_is_kept", "defect", "false"),
+    db.step(
+      "create_restriction",
+      """
+        create table restriction (
+          id bigserial primary key,
+          track_id bigint not null,
+          defect_id bigint not null,
+          from_milepost numeric(8, 3) not null,
+          to_milepost numeric(8, 3) not null,
+          mph integer not null check (mph between 0 and 500),
+          starts_at timestamptz,
+          placed_by bigint not null references account,
+          placed_at timestamptz not null default now(),
+          foreign key (track_id, defect_id) references defect (track_id, id),
+          check (0 <= from_milepost and from_milepost < to_milepost));
+        create index restriction_by_track on restriction (track_id, id);
+        create index restriction_by_defect on restriction (defect_id, id)
+        """,
+    ),
+    db_rules.on_delete("restriction_is_kept", "restriction", "false"),
   ]
 }

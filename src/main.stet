@@ -12,12 +12,14 @@ import ./access { Role }
 import ./accounts
 import ./database
 import ./defects
+import ./restrictions
 import ./tracks
 
 fn add_routes(edit router: http.Router<Text>) {
   accounts.add_routes(edit router)
   tracks.add_routes(edit router)
   defects.add_routes(edit router)
+  restrictions.add_routes(edit router)
   router.health("/healthz", () => true)
 }
 

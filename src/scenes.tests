@@ -63,3 +63,15 @@ pub fn listed(path: Str) -> List<Int> {
   page = admin().get(path)
   List.filled_by(page.int_at("items.size"), i => page.int_at("items.{i}.id"))
 }
+
+pub fn post_restriction(
+  by: TestClient,
+  defect_id: Int,
+  from: Miles,
+  to: Miles,
+  mph: Int,
+  starts_at: Str? = none,
+) -> Reply {
+  body = range(from, to).put("mph", mph).put("starts_at", starts_at).finish()
+  by.post("/defects/{defect_id}/restrictions", body)
+}

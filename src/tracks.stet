@@ -41,10 +41,7 @@ data NewTrack is Json {
 }
 
 fn add_track(admin: Admin, edit tx: Tx, new: NewTrack) -> Created<Track> {
-  if new.from_milepost >= new.to_milepost {
-    fail error.bad_request("from_milepost must be below to_milepost", code: "empty_range")
-  }
-
+  values.check_range(new.from_milepost, new.to_milepost)
   added = tx.execute_one<Track>("""
     insert into {access.tracks_to_manage(admin)} (name, from_milepost, to_milepost, normal_mph)
     values ({new.name}, {new.from_milepost}, {new.to_milepost}, {new.normal_mph})

@@ -1,9 +1,16 @@
 // The values that callers send. Each is checked against its type as the request is read.
+import error
 import server/owned
 
 // A distance along a line in miles, exact to a thousandth.
 pub type Miles = Decimal(3)
 pub type Milepost = Miles where 0 <= it < 100_000
+
+pub fn check_range(from: Milepost, to: Milepost) {
+  if from >= to {
+    fail error.bad_request("from_milepost must be below to_milepost", code: "empty_range")
+  }
+}
 
 // A limit of 0 stops trains.
 pub type Mph = Int where 0 <= it <= 500

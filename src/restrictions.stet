@@ -1,0 +1,93 @@
+// Inspectors place speed restrictions over defects.
+import error
+import json { Json }
+import sql { Row }
+import server/db { Page, Tx }
+import server/http { Created, SignedIn }
+import server/row
+import server/verbs { Verbs }
+import ./access { Inspector }
+import ./defects { Defect }
+import ./tracks { Track }
+import ./values { Milepost, Mph, Paging }
+
+pub fn add_routes(edit router: http.Router<Text>) {
+  router.change("POST /defects/:defect_id/restrictions", place)
+  router.read("GET /restrictions", list_restrictions)
+  router.read("GET /restrictions/:id", show_restriction)
+}
+
+data Restriction is Row {
+  id: Int,
+  track_id: Int,
+  defect_id: Int,
+  from_milepost: Milepost,
+  to_milepost: Milepost,
+  mph: Mph,
+  // This is none if it was in force from the start, so that no clock can then put it off.
+  starts_at: Moment?,
+  placed_by: Int,
+  placed_at: Moment,
+}
+
+Restriction is Json { writes_null = true }
+
+data NewRestriction is Json {
+  from_milepost: Milepost,
+  to_milepost: Milepost,
+  mph: Mph,
+  starts_at: Moment? = none,
+}
+
+// Refuses a restriction that wouldn't slow trains at its defect, which is likely a typing mistake.
+fn NewRestriction.check_protects(self, defect: Defect, track: Track) {
+  claim succeeds
+    == (track.from_milepost <= @from_milepost < @to_milepost <= track.to_milepost
+      and @from_milepost <= defect.milepost <= @to_milepost
+      and @mph < track.normal_mph)
+
+  values.check_range(@from_milepost, @to_milepost)
+  track.check_has(@from_milepost)
+  track.check_has(@to_milepost)
+  if defect.milepost < @from_milepost or defect.milepost > @to_milepost {
+    fail error.bad_request("the range must reach the defect's milepost", code: "misses_defect")
+  }
+
+  if @mph >= track.normal_mph {
+    fail error.bad_request("mph must be below the track's normal speed", code: "not_slower")
+  }
+}
+
+fn place(
+  inspector: Inspector,
+  edit tx: Tx,
+  defect_id: Int,
+  new: NewRestriction,
+) -> Created<Restriction> {
+  defect = error.found(tx.find<Defect>(access.defects(), defect_id))
+  track = row.required(tx.find<Track>(access.tracks(), defect.track_id))
+  new.check_protects(defect, track)
+
+  Created(row.required(tx.execute_one<Restriction>("""
+    insert into {access.restrictions_to_place(inspector)}
+      (track_id, defect_id, from_milepost, to_milepost, mph, starts_at, placed_by)
+    values (
+      {track.id}, {defect.id}, {new.from_milepost}, {new.to_milepost}, {new.mph},
+      case when {new.starts_at}::timestamptz > now() then {new.starts_at}::timestamptz end,
+      {inspector.id})
+    returning *
+    """)))
+}
+
+data Filter is http.Query { track_id: Int? = none, defect_id: Int? = none }
+
+fn list_restrictions(_: SignedIn<Text>, filter: Filter, paging: Paging) -> Page<Restriction> {
+  var rows = access.restrictions()
+  if filter.track_id is some(id) { rows = rows.where("track_id = {id}") }
+  if filter.defect_id is some(id) { rows = rows.where("defect_id = {id}") }
+  db.page<Restriction>(rows, "id", paging.page())
+}
+
+fn show_restriction(_: SignedIn<Text>, id: Int) -> Restriction {
+  error.found(db.find<Restriction>(access.restrictions(), id))
+}

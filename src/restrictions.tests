@@ -1,0 +1,89 @@
+import server/scenarios
+import ./scenes { is_refused, listed, post_defect, post_restriction, post_track, with_crew }
+
+with scenarios
+
+test "a restriction records who placed it, and for which defect" {
+  with_crew(crew => {
+    _ = post_defect(crew.inspector, 12)
+    placed = post_restriction(crew.inspector, 1, 11.5, 12.5, 10)
+    expect placed.status() == 201
+    expect placed.int_at("defect_id") == 1 and placed.int_at("placed_by") == 2
+    expect placed.text_at("placed_at").starts_with("2027-03-01T09:00")
+    expect crew.dispatcher.get("/restrictions/1").body == placed.body
+    expect crew.dispatcher.get("/restrictions/2").status() == 404
+    expect post_restriction(crew.inspector, 2, 11.5, 12.5, 10).status() == 404
+  })
+}
+
+test "a restriction has to slow trains at its defect" {
+  with_crew(crew => {
+    ida = crew.inspector
+    _ = post_defect(ida, 12, post_track("Branch", 10, 20, 40).int_at("id"))
+    expect is_refused(post_restriction(ida, 1, 12, 12, 10), 400, "empty_range")
+    expect is_refused(post_restriction(ida, 1, 13, 11, 10), 400, "empty_range")
+    expect is_refused(post_restriction(ida, 1, 9.999, 13, 10), 400, "off_track")
+    expect is_refused(post_restriction(ida, 1, 11, 20.001, 10), 400, "off_track")
+    expect is_refused(post_restriction(ida, 1, 12.001, 13, 10), 400, "misses_defect")
+    expect is_refused(post_restriction(ida, 1, 11, 11.999, 10), 400, "misses_defect")
+    expect is_refused(post_restriction(ida, 1, 11, 13, 40), 400, "not_slower")
+    expect post_restriction(ida, 1, 11, 13, -1).text_at("field") == "mph"
+    expect listed("/restrictions") == []
+
+    expect post_restriction(ida, 1, 10, 12, 39).status() == 201
+    expect post_restriction(ida, 1, 12, 20, 0).status() == 201
+  })
+}
+
+test "a start time is kept only if it's still to come" {
+  with_crew(crew => {
+    ida = crew.inspector
+    _ = post_defect(ida, 12)
+    later = post_restriction(ida, 1, 11, 13, 10, "2027-03-01T06:00:00-05:00")
+    expect later.text_at("starts_at") == "2027-03-01T11:00:00.000Z"
+    expect post_restriction(ida, 1, 11, 13, 10, "2027-03-01T08:59:00Z").json_at("starts_at")
+      == "null"
+    expect post_restriction(ida, 1, 11, 13, 10).json_at("starts_at") == "null"
+    expect post_restriction(ida, 1, 11, 13, 10, "2027-03-01T11:00:00").text_at("field")
+      == "starts_at"
+  })
+}
+
+test "a start time at either end of the calendar leaves the list readable" {
+  with_crew(crew => {
+    _ = post_defect(crew.inspector, 12)
+    extremes = [
+      "0000-01-01T00:00:00+23:59",
+      "0000-01-01T00:00:00Z",
+      "9999-12-31T23:59:59Z",
+      "9999-12-31T23:59:59-23:59",
+    ]
+    for starts_at in extremes {
+      expect post_restriction(crew.inspector, 1, 11, 13, 10, starts_at).status() == 201
+    }
+
+    expect listed("/restrictions") == [1, 2, 3, 4]
+  })
+}
+
+test "restrictions are listed by track and by defect" {
+  with_crew(crew => {
+    ida = crew.inspector
+    _ = post_track("Branch")
+    for track_id in [1, 2, 1] { _ = post_defect(ida, 12, track_id) }
+    for defect_id in [1, 2, 3, 1] { _ = post_restriction(ida, defect_id, 11, 13, 10) }
+    expect listed("/restrictions?track_id=1") == [1, 3, 4]
+    expect listed("/restrictions?defect_id=1") == [1, 4]
+  })
+}
+
+// This runs many times, and loses a different reply inside `simulate` each time.
+test "a retry doesn't place a restriction twice, even if a reply is lost" {
+  with_crew(crew => {
+    _ = post_defect(crew.inspector, 12)
+    ida = crew.inspector.with_header("idempotency-key", "k")
+    _ = simulate(only: [:lost_reply], () => post_restriction(ida, 1, 11, 13, 10))
+    expect post_restriction(ida, 1, 11, 13, 10).status() == 201
+    expect listed("/restrictions").size == 1
+  })
+}
