@@ -129,3 +129,14 @@ pub fn restrictions() -> sql.Rows<Restrictions> { Restrictions.rows().read_only(
 pub fn restrictions_to_place(inspector: Inspector) -> sql.Writable<Restrictions, sql.Everyone> {
   Restrictions.rows().restrict_to("placed_by = {inspector.id}")
 }
+
+// ## Repairs
+
+pub type Repairs {}
+Repairs is tables.Shared { name = "repair" }
+
+pub fn repairs() -> sql.Rows<Repairs> { Repairs.rows().read_only() }
+
+pub fn repairs_to_record(inspector: Inspector) -> sql.Writable<Repairs, sql.Everyone> {
+  Repairs.rows().restrict_to("recorded_by = {inspector.id}")
+}

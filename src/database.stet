@@ -69,5 +69,17 @@ pub Migrations is db.Schema {
         """,
     ),
     db_rules.on_delete("restriction_is_kept", "restriction", "false"),
+    db.step(
+      "create_repair",
+      """
+        create table repair (
+          defect_id bigint primary key references defect,
+          description text not null,
+          recorded_by bigint not null references account,
+          recorded_at timestamptz not null default now())
+        """,
+    ),
+    db_rules.on_update("repair_is_final", "repair", "false"),
+    db_rules.on_delete("repair_is_kept", "repair", "false"),
   ]
 }

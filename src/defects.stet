@@ -38,11 +38,17 @@ fn log_defect(inspector: Inspector, edit tx: Tx, track_id: Int, new: NewDefect) 
     """)))
 }
 
-data Filter is http.Query { track_id: Int? = none }
+data Filter is http.Query { track_id: Int? = none, repaired: Bool? = none }
 
 fn list_defects(_: SignedIn<Text>, filter: Filter, paging: Paging) -> Page<Defect> {
   var rows = access.defects()
   if filter.track_id is some(id) { rows = rows.where("track_id = {id}") }
+  if filter.repaired is some(repaired) {
+    rows = rows.where(
+      "exists (select 1 from {access.repairs()} where repair.defect_id = defect.id) = {repaired}"
+    )
+  }
+
   db.page<Defect>(rows, "id", paging.page())
 }
 

@@ -12,6 +12,7 @@ import ./access { Role }
 import ./accounts
 import ./database
 import ./defects
+import ./repairs
 import ./restrictions
 import ./tracks
 
@@ -20,6 +21,7 @@ fn add_routes(edit router: http.Router<Text>) {
   tracks.add_routes(edit router)
   defects.add_routes(edit router)
   restrictions.add_routes(edit router)
+  repairs.add_routes(edit router)
   router.health("/healthz", () => true)
 }
 

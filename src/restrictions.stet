@@ -8,6 +8,7 @@ import server/row
 import server/verbs { Verbs }
 import ./access { Inspector }
 import ./defects { Defect }
+import ./repairs
 import ./tracks { Track }
 import ./values { Milepost, Mph, Paging }
 
@@ -67,6 +68,11 @@ fn place(
   defect = error.found(tx.find<Defect>(access.defects(), defect_id))
   track = row.required(tx.find<Track>(access.tracks(), defect.track_id))
   new.check_protects(defect, track)
+
+  // Otherwise the old repair would let the new restriction be lifted with no work done.
+  if repairs.is_repaired(edit tx, defect_id) {
+    fail error.conflict("that defect has been repaired, so log a new one", code: "already_repaired")
+  }
 
   Created(row.required(tx.execute_one<Restriction>("""
     insert into {access.restrictions_to_place(inspector)}

@@ -75,3 +75,7 @@ pub fn post_restriction(
   body = range(from, to).put("mph", mph).put("starts_at", starts_at).finish()
   by.post("/defects/{defect_id}/restrictions", body)
 }
+
+pub fn post_repair(by: TestClient, defect_id: Int) -> Reply {
+  by.post("/defects/{defect_id}/repair", `{"description":"rail replaced"}`)
+}
