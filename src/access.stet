@@ -29,6 +29,15 @@ pub Inspector is verbs.Caller<Text> {
   }
 }
 
+pub check Supervisor { pub id: Int }
+
+pub Supervisor is verbs.Caller<Text> {
+  checks = roles_other_than(:supervisor)
+  fn admit(take by: SignedIn<Text>, _given: (), edit _tx: verbs.NoDatabase) -> Supervisor {
+    Supervisor { id: account_in_role(by, :supervisor) }
+  }
+}
+
 fn roles_other_than(allowed: Role) -> List<Str> {
   Role.all.filter(role => role != allowed).map(role => role.name)
 }
@@ -127,7 +136,11 @@ Restrictions is tables.Shared { name = "restriction" }
 pub fn restrictions() -> sql.Rows<Restrictions> { Restrictions.rows().read_only() }
 
 pub fn restrictions_to_place(inspector: Inspector) -> sql.Writable<Restrictions, sql.Everyone> {
-  Restrictions.rows().restrict_to("placed_by = {inspector.id}")
+  Restrictions.rows().restrict_to("placed_by = {inspector.id} and lifted_at is null")
+}
+
+pub fn restrictions_to_lift(_supervisor: Supervisor) -> sql.Writable<Restrictions, sql.Everyone> {
+  Restrictions.rows()
 }
 
 // ## Repairs

@@ -81,5 +81,35 @@ pub Migrations is db.Schema {
     ),
     db_rules.on_update("repair_is_final", "repair", "false"),
     db_rules.on_delete("repair_is_kept", "repair", "false"),
+    db.step(
+      "add_lift",
+      """
+        alter table restriction
+          add lifted_by bigint references account,
+          add lifted_at timestamptz,
+          add check ((lifted_by is null) = (lifted_at is null));
+        create index restriction_standing on restriction (track_id, id) where lifted_at is null
+        """,
+    ),
+    db_rules.always(
+      "lift_needs_repair",
+      "restriction",
+      "lifted_at is null or exists (select 1 from repair where defect_id = restriction.defect_id)",
+    ),
+    db_rules.on_update(
+      "restriction_is_only_lifted",
+      "restriction",
+      """
+        old.lifted_at is null
+          and new.id = old.id
+          and new.defect_id = old.defect_id
+          and new.from_milepost = old.from_milepost
+          and new.to_milepost = old.to_milepost
+          and new.mph = old.mph
+          and new.starts_at is not distinct from old.starts_at
+          and new.placed_by = old.placed_by
+          and new.placed_at = old.placed_at
+        """,
+    ),
   ]
 }

@@ -1,4 +1,4 @@
-// Inspectors place speed restrictions over defects.
+// Inspectors place speed restrictions over defects, and supervisors lift them.
 import error
 import json { Json }
 import sql { Row }
@@ -6,7 +6,7 @@ import server/db { Page, Tx }
 import server/http { Created, SignedIn }
 import server/row
 import server/verbs { Verbs }
-import ./access { Inspector }
+import ./access { Inspector, Supervisor }
 import ./defects { Defect }
 import ./repairs
 import ./tracks { Track }
@@ -14,6 +14,7 @@ import ./values { Milepost, Mph, Paging }
 
 pub fn add_routes(edit router: http.Router<Text>) {
   router.change("POST /defects/:defect_id/restrictions", place)
+  router.change("POST /restrictions/:id/lift", lift)
   router.read("GET /restrictions", list_restrictions)
   router.read("GET /restrictions/:id", show_restriction)
 }
@@ -29,6 +30,8 @@ data Restriction is Row {
   starts_at: Moment?,
   placed_by: Int,
   placed_at: Moment,
+  lifted_by: Int?,
+  lifted_at: Moment?,
 }
 
 Restriction is Json { writes_null = true }
@@ -85,12 +88,35 @@ fn place(
     """)))
 }
 
-data Filter is http.Query { track_id: Int? = none, defect_id: Int? = none }
+// The database refuses both of these lifts too. They're tested here to tell the caller why.
+fn lift(supervisor: Supervisor, edit tx: Tx, id: Int) -> Restriction {
+  rows = access.restrictions_to_lift(supervisor)
+  restriction = error.found(tx.find_for_update<Restriction>(rows, id))
+  if restriction.lifted_at is not none {
+    fail error.conflict("it has already been lifted", code: "already_lifted")
+  }
+
+  if not repairs.is_repaired(edit tx, restriction.defect_id) {
+    fail error.conflict("its defect has no recorded repair", code: "not_repaired")
+  }
+
+  row.required(
+    tx.execute_one<Restriction>(
+      "update {rows} set lifted_by = {supervisor.id}, lifted_at = now() where id = {id} returning *"
+    )
+  )
+}
+
+data Filter is http.Query { track_id: Int? = none, defect_id: Int? = none, lifted: Bool? = none }
 
 fn list_restrictions(_: SignedIn<Text>, filter: Filter, paging: Paging) -> Page<Restriction> {
   var rows = access.restrictions()
   if filter.track_id is some(id) { rows = rows.where("track_id = {id}") }
   if filter.defect_id is some(id) { rows = rows.where("defect_id = {id}") }
+  if filter.lifted is some(lifted) {
+    rows = rows.where(if lifted { "lifted_at is not null" } else { "lifted_at is null" })
+  }
+
   db.page<Restriction>(rows, "id", paging.page())
 }
 

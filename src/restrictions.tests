@@ -1,5 +1,10 @@
-import server/scenarios
-import ./scenes { is_refused, listed, post_defect, post_restriction, post_track, with_crew }
+import tasks
+import server/scenarios { kill, start }
+import ./scenes {
+  hire, is_refused, listed, post_defect, post_lift, post_repair, post_restriction, post_track,
+  with_crew,
+}
+import ./values { Miles }
 
 with scenarios
 
@@ -85,5 +90,55 @@ test "a retry doesn't place a restriction twice, even if a reply is lost" {
     _ = simulate(only: [:lost_reply], () => post_restriction(ida, 1, 11, 13, 10))
     expect post_restriction(ida, 1, 11, 13, 10).status() == 201
     expect listed("/restrictions").size == 1
+  })
+}
+
+test "a restriction is lifted only after the repair of its own defect" {
+  with_crew(crew => {
+    for milepost in [12, 13] { _ = post_defect(crew.inspector, Miles(milepost)) }
+    for defect_id in [2, 2, 1] { _ = post_restriction(crew.inspector, defect_id, 11, 14, 10) }
+    _ = post_repair(crew.inspector, 1)
+    expect is_refused(post_lift(crew.supervisor, 1), 409, "not_repaired")
+
+    _ = post_repair(crew.inspector, 2)
+    expect listed("/restrictions?lifted=true") == []
+    expect post_lift(crew.inspector, 1).status() == 403
+    expect post_lift(crew.supervisor, 1).status() == 200
+    expect listed("/restrictions?lifted=true") == [1]
+    expect listed("/restrictions?lifted=false") == [2, 3]
+    expect post_lift(crew.supervisor, 4).status() == 404
+  })
+}
+
+test "the record of a lift outlasts a second try and a restart" {
+  with_crew(crew => {
+    _ = post_defect(crew.inspector, 12)
+    placed = post_restriction(crew.inspector, 1, 11, 13, 10)
+    _ = post_repair(crew.inspector, 1)
+    lifted = post_lift(crew.supervisor, 1)
+    expect lifted.int_at("placed_by") == 2 and lifted.int_at("lifted_by") == 3
+    expect lifted.text_at("placed_at") == placed.text_at("placed_at")
+    expect lifted.text_at("lifted_at") > placed.text_at("placed_at")
+
+    expect is_refused(post_lift(hire("Sue", :supervisor), 1), 409, "already_lifted")
+    kill()
+    start([])
+    expect crew.dispatcher.get("/restrictions/1").body == lifted.body
+  })
+}
+
+test "when two supervisors lift at once, the record names the one who succeeded" {
+  with_crew(crew => {
+    supervisors = [(3, crew.supervisor), (5, hire("Sue", :supervisor))]
+    _ = post_defect(crew.inspector, 12)
+    _ = post_restriction(crew.inspector, 1, 11, 13, 10)
+    _ = post_repair(crew.inspector, 1)
+    statuses = simulate(only: [], () => {
+      tasks.map_index(2, i => post_lift(supervisors[i].1, 1).status())
+    })
+
+    expect statuses.sorted() == [200, 409]
+    winner = if statuses[0] == 200 { supervisors[0].0 } else { supervisors[1].0 }
+    expect crew.dispatcher.get("/restrictions/1").int_at("lifted_by") == winner
   })
 }

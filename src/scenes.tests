@@ -79,3 +79,5 @@ pub fn post_restriction(
 pub fn post_repair(by: TestClient, defect_id: Int) -> Reply {
   by.post("/defects/{defect_id}/repair", `{"description":"rail replaced"}`)
 }
+
+pub fn post_lift(by: TestClient, id: Int) -> Reply { by.post("/restrictions/{id}/lift", "") }
