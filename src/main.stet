@@ -14,6 +14,7 @@ import ./database
 import ./defects
 import ./repairs
 import ./restrictions
+import ./speeds
 import ./tracks
 
 fn add_routes(edit router: http.Router<Text>) {
@@ -22,6 +23,7 @@ fn add_routes(edit router: http.Router<Text>) {
   defects.add_routes(edit router)
   restrictions.add_routes(edit router)
   repairs.add_routes(edit router)
+  speeds.add_routes(edit router)
   router.health("/healthz", () => true)
 }
 

@@ -1,0 +1,115 @@
+import server/scenarios { move_clock }
+import ./scenes {
+  Crew, admin, is_refused, post_defect, post_lift, post_repair, post_restriction, post_track,
+  with_crew,
+}
+import ./values { Miles }
+
+with scenarios
+
+// Logs a defect and places a restriction for it, so the two have the same id.
+fn slow(crew: Crew, from: Miles, to: Miles, mph: Int, starts_at: Str? = none) {
+  defect_id = post_defect(crew.inspector, from).int_at("id")
+  expect post_restriction(crew.inspector, defect_id, from, to, mph, starts_at).status() == 201
+}
+
+fn clear(crew: Crew, id: Int) {
+  _ = post_repair(crew.inspector, id)
+  expect post_lift(crew.supervisor, id).status() == 200
+}
+
+// Describes a trip on track 1, with the ids of each segment's restrictions.
+fn profile(crew: Crew, query: Str = "") -> Text {
+  speeds = json.decode<Speeds>(crew.dispatcher.get("/tracks/1/speeds{query}").body)
+  speeds.segments
+    .map(segment => {
+      from = segment.from_milepost.text().without_trailing_zeros()
+      to = segment.to_milepost.text().without_trailing_zeros()
+      ids = segment.causes.map(cause => " #{cause.restriction_id}").join("")
+      "{from}-{to} at {segment.mph}{ids}"
+    })
+    .join(", ")
+}
+
+test "a segment names the restriction and the defect responsible" {
+  with_crew(crew => {
+    _ = post_defect(crew.inspector, 50)
+    _ = post_defect(crew.inspector, 12.25)
+    _ = post_restriction(crew.inspector, 2, 12, 13, 10)
+    reply = crew.dispatcher.get("/tracks/1/speeds?from_milepost=12.5&to_milepost=11")
+    expect reply.json_at("segments.0")
+      == `{"from_milepost":12.500,"to_milepost":12.000,"mph":10,"causes":[`
+        + `{"from_milepost":12.500,"to_milepost":12.000,"restriction_id":1,"defect_id":2,`
+        + `"defect_milepost":12.250,"defect_description":"cracked rail"}]}`
+    expect reply.json_at("segments.1")
+      == `{"from_milepost":12.000,"to_milepost":11.000,"mph":60,"causes":[]}`
+  })
+}
+
+test "a lift reveals the restrictions beneath, and then the normal speed" {
+  with_crew(crew => {
+    slow(crew, 10, 30, 40)
+    slow(crew, 20, 40, 10)
+    expect profile(crew) == "0-10 at 60, 10-20 at 40 #1, 20-40 at 10 #2, 40-100 at 60"
+    clear(crew, 2)
+    expect profile(crew) == "0-10 at 60, 10-30 at 40 #1, 30-100 at 60"
+    clear(crew, 1)
+    expect profile(crew) == "0-100 at 60"
+  })
+}
+
+test "equal restrictions make one segment, in either direction" {
+  with_crew(crew => {
+    slow(crew, 20, 40, 25)
+    slow(crew, 10, 30, 25)
+    expect profile(crew) == "0-10 at 60, 10-40 at 25 #2 #1, 40-100 at 60"
+    expect profile(crew, "?from_milepost=35&to_milepost=5") == "35-10 at 25 #1 #2, 10-5 at 60"
+    expect profile(crew, "?from_milepost=40") == "40-100 at 60"
+    expect profile(crew, "?to_milepost=10") == "0-10 at 60"
+  })
+}
+
+test "a scheduled restriction counts from its start, or for a trip that lasts until then" {
+  with_crew(crew => {
+    slow(crew, 0, 50, 10, "2027-03-01T12:00:00Z")
+    expect profile(crew) == "0-100 at 60"
+    expect profile(crew, "?until=2027-03-01T11:59:59.999Z") == "0-100 at 60"
+    expect profile(crew, "?until=2027-03-01T12:00:00Z") == "0-50 at 10 #1, 50-100 at 60"
+
+    move_clock(3h)
+    expect profile(crew) == "0-50 at 10 #1, 50-100 at 60"
+    expect profile(crew, "?until=2027-03-01T10:00:00Z") == "0-50 at 10 #1, 50-100 at 60"
+  })
+}
+
+test "a clock that's set back neither hides a restriction nor undoes a lift" {
+  with_crew(crew => {
+    slow(crew, 0, 50, 10)
+    slow(crew, 50, 100, 20)
+    clear(crew, 2)
+    move_clock(-1h)
+    expect profile(crew) == "0-50 at 10 #1, 50-100 at 60"
+  })
+}
+
+test "a normal speed that drops below a restriction governs, and the restriction stays" {
+  with_crew(crew => {
+    slow(crew, 0, 50, 40)
+    _ = admin().patch("/tracks/1", `{"normal_mph":30}`)
+    expect profile(crew) == "0-100 at 30"
+    _ = admin().patch("/tracks/1", `{"normal_mph":70}`)
+    expect profile(crew) == "0-50 at 40 #1, 50-100 at 70"
+  })
+}
+
+test "a trip has to be on its track" {
+  with_crew(crew => {
+    _ = post_track("Branch", 10, 20)
+    dee = crew.dispatcher
+    expect is_refused(dee.get("/tracks/2/speeds?from_milepost=9.999"), 400, "off_track")
+    expect is_refused(dee.get("/tracks/2/speeds?to_milepost=20.001"), 400, "off_track")
+    expect is_refused(dee.get("/tracks/2/speeds?from_milepost=20"), 400, "empty_range")
+    expect dee.get("/tracks/2/speeds?until=").text_at("field") == "until"
+    expect dee.get("/tracks/3/speeds").status() == 404
+  })
+}
