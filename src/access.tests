@@ -1,0 +1,85 @@
+import server/access_test { Customer }
+import server/scenarios { TestClient, anonymous }
+import server/test_db
+import ./scenes {
+  admin, hire, post_defect, post_lift, post_repair, post_restriction, post_track, with_crew,
+  with_server,
+}
+
+with scenarios
+
+// Each of these works once, in this order, for the role beside it.
+const writes: List<(Role, Text, Text, Text)> = [
+  (:admin, "POST", "/accounts", `{"name":"Al","role":"inspector"}`),
+  (:admin, "POST", "/accounts/5/token", ""),
+  (:admin, "DELETE", "/accounts/5/token", ""),
+  (:admin, "POST", "/tracks", `{"name":"B","from_milepost":0,"to_milepost":9,"normal_mph":30}`),
+  (:admin, "PATCH", "/tracks/1", `{"normal_mph":50}`),
+  (:inspector, "POST", "/tracks/1/defects", `{"milepost":5,"description":"cracked rail"}`),
+  (:inspector, "POST", "/defects/1/restrictions", `{"from_milepost":4,"to_milepost":6,"mph":10}`),
+  (:inspector, "POST", "/defects/1/repair", `{"description":"rail replaced"}`),
+  (:supervisor, "POST", "/restrictions/1/lift", ""),
+]
+
+const reads: List<Text> = [
+  "/accounts", "/accounts/1", "/tracks", "/tracks/1", "/tracks/1/speeds", "/defects", "/defects/1",
+  "/defects/1/repair", "/restrictions", "/restrictions/1",
+]
+
+test "each write is for one role, and every role can read" {
+  with_crew(crew => {
+    callers: List<(Role, TestClient)> = [
+      (:dispatcher, crew.dispatcher),
+      (:inspector, crew.inspector),
+      (:supervisor, crew.supervisor),
+      (:admin, admin()),
+    ]
+    for (allowed, method, path, body) in writes {
+      expect anonymous().call(method, path, body).status() == 401
+      for (role, client) in callers {
+        if role != allowed { expect client.call(method, path, body).status() == 403 }
+      }
+
+      expect 200 <= callers[Int(allowed)].1.call(method, path, body).status() <= 204
+    }
+
+    for path in reads {
+      expect anonymous().get(path).status() == 401
+      for (_, client) in callers { expect client.get(path).status() == 200 }
+    }
+  })
+}
+
+fn set_up_crew(name: Str) -> Customer {
+  inspector = hire("{name} inspector", :inspector)
+  supervisor = hire("{name} supervisor", :supervisor)
+  dispatcher = hire("{name} dispatcher", :dispatcher)
+  track_id = post_track(name).int_at("id")
+  for step in 0..3 {
+    defect_id = post_defect(inspector, 12, track_id).int_at("id")
+    id = post_restriction(inspector, defect_id, 11, 13, 10).int_at("id")
+    if step >= 1 { _ = post_repair(inspector, defect_id) }
+    if step >= 2 { _ = post_lift(supervisor, id) }
+  }
+
+  Customer {
+    people: [admin(), supervisor, inspector, dispatcher],
+    refused: [(dispatcher, "POST PUT PATCH DELETE /*")],
+    never_changes: [
+      (
+        [inspector, dispatcher],
+        "select id, lifted_by from restriction where lifted_at is not null",
+      ),
+      ([supervisor, dispatcher], "select * from repair"),
+      ([supervisor, dispatcher], "select * from defect"),
+      ([supervisor, inspector, dispatcher], "select * from track"),
+      ([supervisor, inspector, dispatcher], "select id, name, role, token_hash::text from account"),
+    ],
+  }
+}
+
+// This finds each route by itself, so it covers those that are added later.
+test "no route lets a role change what isn't its own" {
+  set_time_limit(5m)
+  access_test.run(with_server, set_up_crew, [:shared("/*")], read_rows: test_db.rows)
+}
