@@ -1,4 +1,5 @@
-import server/scenarios { move_clock }
+import tasks
+import server/scenarios { move_clock, set_peer }
 import ./scenes {
   Crew, admin, is_refused, post_defect, post_lift, post_repair, post_restriction, post_track,
   with_crew,
@@ -111,5 +112,60 @@ test "a trip has to be on its track" {
     expect is_refused(dee.get("/tracks/2/speeds?from_milepost=20"), 400, "empty_range")
     expect dee.get("/tracks/2/speeds?until=").text_at("field") == "until"
     expect dee.get("/tracks/3/speeds").status() == 404
+  })
+}
+
+test "a dispatcher never sees a gap while restrictions come and go at once" {
+  with_crew(crew => {
+    slow(crew, 0, 100, 40)
+    slow(crew, 0, 50, 10)
+    (_, _, seen) = simulate(
+      only: [],
+      () => tasks.all(
+        () => clear(crew, 2),
+        () => slow(crew, 50, 100, 20),
+        () => List.filled_by(4, _ => profile(crew)),
+      ),
+    )
+
+    possible = [
+      "0-50 at 10 #2, 50-100 at 40 #1",
+      "0-50 at 10 #2, 50-100 at 20 #3",
+      "0-100 at 40 #1",
+      "0-50 at 40 #1, 50-100 at 20 #3",
+    ]
+    for speeds in seen { expect possible.has(speeds) }
+    expect profile(crew) == "0-50 at 40 #1, 50-100 at 20 #3"
+  })
+}
+
+test "whatever fails, an acknowledged restriction stays, and so does the record of a lift" {
+  set_time_limit(5m)
+  with_crew(crew => {
+    slow(crew, 0, 50, 10)
+    _ = post_repair(crew.inspector, 1)
+    _ = post_defect(crew.inspector, 75)
+    (placing, lifting) = simulate(() => {
+      (post_restriction(crew.inspector, 2, 50, 100, 20), post_lift(crew.supervisor, 1))
+    })
+
+    speeds = profile(crew)
+    is_lifted = crew.dispatcher.get("/restrictions/1").json_at("lifted_by") == "3"
+    expect speeds.starts_with("0-50 at 10 #1") == not is_lifted
+    if placing.end is :status(201) {
+      expect speeds.ends_with("50-100 at 20 #{placing.int_at("id")}")
+    }
+
+    if lifting.end is :status(200) { expect is_lifted }
+  })
+}
+
+test "with the database down, a dispatcher gets an error and not the normal speed" {
+  with_crew(crew => {
+    slow(crew, 0, 100, 10)
+    set_peer("sql", :down)
+    expect crew.dispatcher.get("/tracks/1/speeds").status() == 503
+    set_peer("sql", :ok)
+    expect profile(crew) == "0-100 at 10 #1"
   })
 }
