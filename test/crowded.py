@@ -1,0 +1,106 @@
+#!/usr/bin/env python3
+"""Runs two copies of the built server on one database. Many callers write at once, and then a
+dispatcher asks for a track with far more restrictions than a real one has."""
+import json
+import os
+import subprocess
+import time
+import urllib.error
+import urllib.request
+from concurrent.futures import ThreadPoolExecutor
+from itertools import groupby
+
+ADMIN = "the-admin-token-for-this-script"
+PORTS = [int(os.environ["PORT"]), int(os.environ["PORT"]) + 1]
+COUNT = int(os.environ.get("RESTRICTIONS", 5000))
+LONGEST_DESCRIPTION = "\N{RAILWAY TRACK}" * 1000
+
+
+def call(token, path, body=None, copy=0):
+    """Sends a GET, or a POST if there's a body. Returns the status and the reply."""
+    request = urllib.request.Request(
+        f"http://127.0.0.1:{PORTS[copy % 2]}{path}",
+        data=None if body is None else json.dumps(body).encode(),
+        headers={"authorization": f"Bearer {token}", "content-type": "application/json"},
+    )
+    try:
+        with urllib.request.urlopen(request, timeout=60) as reply:
+            return reply.status, json.load(reply)
+    except urllib.error.HTTPError as refusal:
+        return refusal.code, refusal.read()
+
+
+def must(token, path, body=None, copy=0):
+    status, reply = call(token, path, body, copy)
+    assert status in (200, 201), (path, status, reply)
+    return reply
+
+
+def wait_until_up(copy):
+    for _ in range(300):
+        try:
+            return must(ADMIN, "/tracks", copy=copy)
+        except OSError:
+            time.sleep(0.1)
+    raise TimeoutError("the server didn't start")
+
+
+def hire(role):
+    account = must(ADMIN, "/accounts", {"name": role, "role": role})
+    return must(ADMIN, f"/accounts/{account['id']}/token", {})["token"]
+
+
+def check():
+    inspector, supervisor, dispatcher = map(hire, ["inspector", "supervisor", "dispatcher"])
+    miles = COUNT * 2
+    must(ADMIN, "/tracks", {"name": "Main", "from_milepost": 0, "to_milepost": miles, "normal_mph": 500})
+
+    # Each restriction lies inside the one before it, which makes the most stretches.
+    def place(i):
+        finding = {"milepost": COUNT, "description": LONGEST_DESCRIPTION}
+        defect = must(inspector, "/tracks/1/defects", finding, i)
+        order = {"from_milepost": i, "to_milepost": miles - i, "mph": 499 - i * 499 // COUNT}
+        return must(inspector, f"/defects/{defect['id']}/restrictions", order, i)
+
+    def race_to_lift(restriction):
+        must(inspector, f"/defects/{restriction['defect_id']}/repair", {"description": "welded"})
+        path = f"/restrictions/{restriction['id']}/lift"
+        with ThreadPoolExecutor(2) as pair:
+            statuses = pair.map(lambda copy: call(supervisor, path, {}, copy)[0], [0, 1])
+            assert sorted(statuses) == [200, 409]
+
+    def check_speeds(standing):
+        began = time.monotonic()
+        segments = must(dispatcher, "/tracks/1/speeds")["segments"]
+        print(f"{len(standing)} restrictions: {time.monotonic() - began:.2f} s")
+
+        speeds = [500] * miles
+        for restriction in sorted(standing, key=lambda each: -each["mph"]):
+            start, end = int(restriction["from_milepost"]), int(restriction["to_milepost"])
+            speeds[start:end] = [restriction["mph"]] * (end - start)
+        expected = [(mph, len(list(run))) for mph, run in groupby(speeds)]
+        assert [(s["mph"], s["to_milepost"] - s["from_milepost"]) for s in segments] == expected
+
+    with ThreadPoolExecutor(16) as callers:
+        placed = list(callers.map(place, reversed(range(COUNT))))[::-1]
+        check_speeds(placed)
+        list(callers.map(race_to_lift, placed[:200]))
+        check_speeds(placed[200:])
+
+
+servers = [
+    subprocess.Popen(
+        [os.environ["PROGRAM"]],
+        env={**os.environ, "PORT": str(port), "ADMIN_TOKEN": ADMIN},
+        stderr=open(f"server-{port}.log", "w"),
+    )
+    for port in PORTS
+]
+try:
+    wait_until_up(0)
+    wait_until_up(1)
+    check()
+finally:
+    for server in servers:
+        server.terminate()
+        server.wait()
