@@ -15,3 +15,13 @@
 4. No restriction is lifted until its defect has a recorded repair, and lifting one leaves every other in force.
 5. The record of who placed and who lifted a restriction is never lost or rewritten.
 6. Only inspectors record findings, only supervisors lift restrictions, and dispatchers change nothing.
+
+## Other rules
+- A defect has to be on its track, which includes both ends.
+- A restriction has to lie on its defect's track, reach the defect's milepost (either end will do), and be below the track's normal speed when it's placed.
+- A defect can have several restrictions, and each is lifted by itself. It has one repair, and recording that changes no speed.
+- A `starts_at` that has passed means at once, and is stored as null. A restriction never expires.
+- Speeds are never given for the past. An `until` that has passed counts as now, and the reply's `as_of` and `until` say which times were used.
+- If a track's normal speed is lowered to a restriction's or below, the normal speed governs, and that restriction isn't named. It governs again if the normal speed is raised.
+- Track names are unique. A track's name and extent, and an account's name and role, never change. Someone with a new role gets a new account.
+- A name has 1 to 100 characters, and a description 1 to 1,000.

@@ -1,3 +1,89 @@
 # Track Defect Restrictions
 
-An HTTP service on Postgres that tracks rail defects and overlapping speed restrictions, and works out the governing limit for every stretch of track.
+An HTTP service on Postgres that tracks rail defects and overlapping speed restrictions, and works out the governing limit for every stretch of track. Inspectors log defects, place restrictions and record repairs. Supervisors lift restrictions. Dispatchers ask for the speed on each segment of a trip.
+
+## Running it
+Postgres 14 or later has to be installed. This builds the server and runs it at http://127.0.0.1:8080, on a development database:
+
+    export ADMIN_TOKEN=$(openssl rand -hex 16)
+    stet build
+    kit/bin/with-database tmp/main &
+
+For production, build with `stet release`, and set `DATABASE_URL`, `ADMIN_TOKEN`, and if need be `HOST`, `PORT` and `HOSTS` (the names that it answers to). It creates its own tables, and several copies can share a database.
+
+## An example
+This needs curl and jq.
+
+    api() { curl -s "127.0.0.1:8080$2" -H "Authorization: Bearer $1" ${3:+--json} ${3:+"$3"}; echo; }
+    hire() {
+      id=$(api $ADMIN_TOKEN /accounts "{\"name\": \"$1\", \"role\": \"$2\"}" | jq .id)
+      api $ADMIN_TOKEN /accounts/$id/token '{}' | jq -r .token
+    }
+    IDA=$(hire Ida inspector) SAM=$(hire Sam supervisor) DEE=$(hire Dee dispatcher)
+
+    api $ADMIN_TOKEN /tracks '{"name": "Main", "from_milepost": 0, "to_milepost": 50, "normal_mph": 60}'
+    api $IDA /tracks/1/defects '{"milepost": 12, "description": "fouled ballast"}'
+    api $IDA /defects/1/restrictions '{"from_milepost": 10, "to_milepost": 15, "mph": 30}'
+    api $IDA /tracks/1/defects '{"milepost": 14.8, "description": "cracked rail"}'
+    api $IDA /defects/2/restrictions '{"from_milepost": 14.5, "to_milepost": 15.5, "mph": 10}'
+
+    # 60 mph to milepost 10, then 30 to 14.5, then 10 to 15.5, then 60
+    api $DEE '/tracks/1/speeds?from_milepost=5&to_milepost=20'
+
+    api $SAM /restrictions/2/lift '{}'    # refused, as not_repaired
+    api $IDA /defects/2/repair '{"description": "rail replaced"}'
+    api $SAM /restrictions/2/lift '{}'
+
+    # 60 mph to milepost 10, then 30 to 15, then 60
+    api $DEE '/tracks/1/speeds?from_milepost=5&to_milepost=20'
+
+A segment looks like this. Its `causes` cover it end to end, and are empty at normal speed.
+
+    {"from_milepost": 14.500, "to_milepost": 15.500, "mph": 10, "causes": [
+      {"from_milepost": 14.500, "to_milepost": 15.500, "restriction_id": 2,
+       "defect_id": 2, "defect_milepost": 14.800, "defect_description": "cracked rail"}]}
+
+## Routes
+Send `Authorization: Bearer TOKEN`. Every role can read, and each write is for one role.
+
+| Write | Who | Body |
+|-|-|-|
+| `POST /accounts` | admin | `name`, `role` (`inspector`, `supervisor` or `dispatcher`) |
+| `POST /accounts/:id/token` | admin | None. It shows a new token once, and ends the last one |
+| `DELETE /accounts/:id/token` | admin | None |
+| `POST /tracks` | admin | `name`, `from_milepost`, `to_milepost`, `normal_mph` |
+| `PATCH /tracks/:id` | admin | `normal_mph` |
+| `POST /tracks/:id/defects` | inspector | `milepost`, `description` |
+| `POST /defects/:id/restrictions` | inspector | `from_milepost`, `to_milepost`, `mph`, and optionally `starts_at` |
+| `POST /defects/:id/repair` | inspector | `description` |
+| `POST /restrictions/:id/lift` | supervisor | None |
+
+| Read | Optional query |
+|-|-|
+| `GET /tracks/:id/speeds` | `from_milepost` and `to_milepost`, which default to the track's ends, and `until` |
+| `GET /tracks`, `/tracks/:id`, `/accounts`, `/accounts/:id` | |
+| `GET /defects`, `/defects/:id`, `/defects/:id/repair` | For the list, `track_id` and `repaired=true` or `false` |
+| `GET /restrictions`, `/restrictions/:id` | For the list, `track_id`, `defect_id` and `lifted=true` or `false` |
+| `GET /healthz` | It needs no token |
+
+- **Mileposts** are in miles, from 0 to 99999.999, with at most three decimal places. **Speeds** are whole mph up to 500, and a restriction of 0 stops trains.
+- **A range** is the ground between its two mileposts. So 10–15 and 15–20 meet without overlapping, and a trip that ends at 10 enters neither. A trip may run down the mileposts, and its segments come in the order that the train meets them.
+- **A restriction** is in force at once, or from its `starts_at` (RFC 3339), until it's lifted. To plan a trip, give its arrival time as `until`, and restrictions that start by then count too.
+- **Records** name people by account id, as in `placed_by` and `lifted_by`.
+- **Lists** reply with up to 100 `items`, or `limit`. If there's a `next`, pass it as `after`.
+- **A refusal** is JSON with an `error`, and often a `code` or a `field`. To retry a write safely, send an `Idempotency-Key` header.
+
+## What's proved, checked and tested
+**Proved,** for any range, normal speed and list of restrictions in force (src/governing.stet):
+- No segment is faster than the normal speed, or than any restriction that overlaps it.
+- All of a slower segment is covered by the restrictions that it names, and each has exactly its speed. So normal speed applies wherever none is lower.
+- The segments cover the range end to end, and neighbors never have the same speed.
+- Working them out always ends, and never panics.
+
+It's also proved that a restriction passes its input check exactly when it has a length, lies on its track, reaches its defect and is below the normal speed.
+
+**Checked by the database at every commit,** whichever program writes: a lifted restriction's defect has a repair; no defect, repair or restriction is removed by a `delete`; and none is updated, apart from one lift of a restriction.
+
+**Only tested:** finding which restrictions are in force, which of two equal ones is named, turning segments into a reply in the direction of travel, and who may call each route. The tests compare the server with a mile-by-mile model, and try races, crashes and a lost database. A script runs two real servers with 5,000 restrictions on one track.
+
+The work for a trip grows with the square of the unlifted restrictions on it. With the longest descriptions, 5,000 took 0.3 s and 20,000 took 1.7 s. At 40,000 the request ran out of memory and got a 507, so such a trip has to be asked for in parts.
