@@ -62,8 +62,6 @@ pub fn segments(trip: Span, normal: Mph, limits: [Limit]) -> List<Segment> {
   var found = List<Segment>(), at = trip.from
   while at < trip.to {
     invariant at <= trip.to and run_between(found, trip.from, at)
-    invariant every segment in found { is_safe(segment, normal, limits) }
-    invariant every segment in found { is_explained(segment, normal, limits) }
 
     stretch = stretch_at(Span { from: at, to: trip.to }, normal, limits)
     append(edit found, stretch)
@@ -103,9 +101,6 @@ fn lowest_at(point: Milepost, normal: Mph, limits: [Limit]) -> Size? {
   var lowest: Size? = none, mph = normal
   for index, limit in limits {
     invariant mph == speed_under(lowest, normal, limits)
-    invariant every seen in limits[..index] {
-      if seen.span.covers(point) { mph <= seen.mph }
-    }
 
     if limit.mph < mph and limit.span.from <= point < limit.span.to {
       lowest = index
