@@ -60,7 +60,7 @@ Send `Authorization: Bearer TOKEN`. Every role can read, and each write is for o
 
 | Read | Optional query |
 |-|-|
-| `GET /tracks/:id/speeds` | `from_milepost` and `to_milepost`, which default to the track's ends, and `until` |
+| `GET /tracks/:id/speeds` | `from_milepost` and `to_milepost`, which default to the track's ends, and `until`. Any other name is refused |
 | `GET /tracks`, `/tracks/:id`, `/accounts`, `/accounts/:id` | |
 | `GET /defects`, `/defects/:id`, `/defects/:id/repair` | For the list, `track_id` and `repaired=true` or `false` |
 | `GET /restrictions`, `/restrictions/:id` | For the list, `track_id`, `defect_id` and `lifted=true` or `false` |

@@ -115,6 +115,42 @@ test "a trip has to be on its track" {
   })
 }
 
+test "an unknown name in a trip's query is refused, as one in a body is" {
+  with_crew(crew => {
+    slow(crew, 0, 50, 10, "2030-01-01T00:00:00Z")
+    mistakes = [
+      ("untill=2031-01-01T00:00:00Z", "untill"),
+      ("from=5&to=20", "from"),
+      ("from_milepost=5&to=20", "to"),
+      ("Until=2031-01-01T00:00:00Z", "Until"),
+      ("until[]=2031-01-01T00:00:00Z", "until[]"),
+      ("until%3D2031-01-01T00:00:00Z", "until=2031-01-01T00:00:00Z"),
+      ("?until=2031-01-01T00:00:00Z", "?until"),
+      ("track_id=2", "track_id"),
+    ]
+    for (query, name) in mistakes {
+      reply = crew.dispatcher.get("/tracks/1/speeds?{query}")
+      expect is_refused(reply, 400, "unknown_name") and reply.text_at("field") == name
+    }
+
+    expect crew.dispatcher.get("/tracks/1/speeds?=2031-01-01T00:00:00Z").status() == 400
+    expect crew.dispatcher.get("/tracks/1/speeds?untill").body
+      == admin().patch("/tracks/1", `{"normal_mph":60,"untill":0}`).body
+  })
+}
+
+test "a trip's query may escape its names and have empty parts, but not repeat a name" {
+  with_crew(crew => {
+    slow(crew, 0, 50, 10, "2030-01-01T00:00:00Z")
+    expect profile(crew, "?") == "0-100 at 60"
+    expect profile(crew, "?&%75ntil=2031-01-01T00:00:00Z&&from_milepost=5&to_milepost=20&")
+      == "5-20 at 10 #1"
+
+    twice = "/tracks/1/speeds?until=2031-01-01T00:00:00Z&until=2029-01-01T00:00:00Z"
+    expect crew.dispatcher.get(twice).text_at("field") == "until"
+  })
+}
+
 test "a dispatcher never sees a gap while restrictions come and go at once" {
   with_crew(crew => {
     slow(crew, 0, 100, 40)
