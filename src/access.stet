@@ -25,6 +25,9 @@ pub check Inspector { pub id: Int }
 pub Inspector is verbs.Caller<Text> {
   checks = roles_other_than(:inspector)
   fn admit(take by: SignedIn<Text>, _given: (), edit _tx: verbs.NoDatabase) -> Inspector {
+    claim succeeds == (by.role == Int(Role.inspector))
+    claim if succeeds { by.id.to_int() == some(result.id) }
+
     Inspector { id: account_in_role(by, :inspector) }
   }
 }
@@ -34,6 +37,9 @@ pub check Supervisor { pub id: Int }
 pub Supervisor is verbs.Caller<Text> {
   checks = roles_other_than(:supervisor)
   fn admit(take by: SignedIn<Text>, _given: (), edit _tx: verbs.NoDatabase) -> Supervisor {
+    claim succeeds == (by.role == Int(Role.supervisor))
+    claim if succeeds { by.id.to_int() == some(result.id) }
+
     Supervisor { id: account_in_role(by, :supervisor) }
   }
 }
@@ -139,8 +145,9 @@ pub fn restrictions_to_place(inspector: Inspector) -> sql.Writable<Restrictions,
   Restrictions.rows().restrict_to("placed_by = {inspector.id} and lifted_at is null")
 }
 
-pub fn restrictions_to_lift(_supervisor: Supervisor) -> sql.Writable<Restrictions, sql.Everyone> {
-  Restrictions.rows()
+// A supervisor can reach any restriction, but can only write it as lifted in their own name.
+pub fn restrictions_to_lift(supervisor: Supervisor) -> sql.Writable<Restrictions, sql.Everyone> {
+  Restrictions.rows().restrict_to("true", after_write: "lifted_by = {supervisor.id}")
 }
 
 // ## Repairs

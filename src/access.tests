@@ -1,4 +1,5 @@
 import server/access_test { Customer }
+import server/db
 import server/scenarios { TestClient, anonymous }
 import server/test_db
 import ./scenes {
@@ -47,6 +48,46 @@ test "each write is for one role, and every role can read" {
       expect anonymous().get(path).status() == 401
       for (_, client) in callers { expect client.get(path).status() == 200 }
     }
+  })
+}
+
+// Sends a statement as a handler would, and returns the status that its failure would have, or 200.
+fn status_of(statement: sql.Statement) -> Int {
+  with db.Pool = db.new_pool(), db.Db = test_db.of_scene() {
+    _ = db.execute(statement) catch e { return e.status }
+  }
+
+  200
+}
+
+// No handler tries this, so these statements stand for one that's added later, or has a slip.
+test "a record can only be written in the caller's own name" {
+  with_crew(crew => {
+    _ = (hire("Ian", :inspector), hire("Sue", :supervisor))
+    (ida, ian, sam, sue) = (Inspector { id: 2 }, 5, Supervisor { id: 3 }, 6)
+    _ = post_defect(crew.inspector, 12)
+    for (id, status) in [(ian, 403), (ida.id, 200)] {
+      expect status == status_of("""
+        insert into {defects_to_log(ida)} (track_id, milepost, description, logged_by)
+        values (1, 12, 'cracked rail', {id})
+        """)
+      expect status == status_of("""
+        insert into {restrictions_to_place(ida)}
+          (track_id, defect_id, from_milepost, to_milepost, mph, placed_by)
+        values (1, 1, 11, 13, 10, {id})
+        """)
+      expect status == status_of("""
+        insert into {repairs_to_record(ida)} (defect_id, description, recorded_by)
+        values (1, 'rail replaced', {id})
+        """)
+    }
+
+    for (id, status) in [(sue, 403), (sam.id, 200)] {
+      expect status
+        == status_of("update {restrictions_to_lift(sam)} set lifted_by = {id}, lifted_at = now()")
+    }
+
+    expect test_db.rows("select placed_by, lifted_by from restriction") == [["2", "3"]]
   })
 }
 
