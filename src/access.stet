@@ -107,7 +107,7 @@ pub type Tracks {}
 
 Tracks is tables.Shared {
   name = "track"
-  fixed = ["from_milepost", "to_milepost"]
+  fixed = ["name", "from_milepost", "to_milepost"]
 }
 
 pub Tracks is row_ids.Table {

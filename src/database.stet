@@ -111,5 +111,23 @@ pub Migrations is db.Schema {
           and new.placed_at = old.placed_at
         """,
     ),
+    // A foreign key alone would let a row be deleted and another put in its place.
+    db_rules.on_delete("account_is_kept", "account", "false"),
+    db_rules.on_update(
+      "account_is_the_same_person",
+      "account",
+      "new.id = old.id and new.name = old.name and new.role = old.role",
+    ),
+    db_rules.on_delete("track_is_kept", "track", "false"),
+    db_rules.on_update(
+      "track_is_the_same_ground",
+      "track",
+      """
+        new.id = old.id
+          and new.name = old.name
+          and new.from_milepost = old.from_milepost
+          and new.to_milepost = old.to_milepost
+        """,
+    ),
   ]
 }

@@ -2,7 +2,7 @@
 import sql
 import server/scenarios
 import server/test_db
-import ./scenes { post_defect, post_lift, post_repair, post_restriction, with_crew }
+import ./scenes { post_defect, post_lift, post_repair, post_restriction, post_track, with_crew }
 
 with scenarios
 
@@ -59,5 +59,61 @@ test "the database refuses to rewrite or delete a record" {
     expect attempt("delete from repair where defect_id = 3").contains("repair_is_kept")
     expect attempt("update defect set milepost = 1").contains("defect_is_final")
     expect attempt("delete from defect where id = 4").contains("defect_is_kept")
+  })
+}
+
+test "the database refuses to change who an account is" {
+  with_records(() => {
+    rewrites: List<Sql> = [
+      "update account set name = 'Mal' where id = 2",
+      "update account set role = 'dispatcher' where id = 3",
+      "update account set id = 9 where id = 4",
+    ]
+    for rewrite in rewrites {
+      expect attempt(rewrite).contains("account_is_the_same_person")
+    }
+
+    expect attempt("""
+      with gone as (delete from account where id = 3 returning id)
+      insert into account (id, name, role) select id, 'Mal', 'supervisor' from gone
+      """)
+      .contains("account_is_kept")
+    expect attempt("update account set token_hash = null where id = 3") == "done"
+  })
+}
+
+test "the database refuses to change which ground a track is" {
+  with_records(() => {
+    rewrites: List<Sql> = [
+      "update track set name = 'Branch' where id = 1",
+      "update track set from_milepost = 20",
+      "update track set to_milepost = 10",
+      "update track set id = 9 where id = 2",
+    ]
+    _ = post_track("Yard")
+    for rewrite in rewrites { expect attempt(rewrite).contains("track_is_the_same_ground") }
+
+    expect attempt("""
+      with gone as (delete from track where id = 1 returning id)
+      insert into track select id, 'Branch', 20, 30, 60 from gone
+      """)
+      .contains("track_is_kept")
+    expect attempt("update track set normal_mph = 50") == "done"
+  })
+}
+
+test "the database refuses to empty a table" {
+  with_records(() => {
+    wipes: List<Sql> = [
+      "truncate restriction",
+      "truncate repair",
+      "truncate defect cascade",
+      "truncate track cascade",
+      "truncate account cascade",
+    ]
+    for wipe in wipes { expect attempt(wipe) != "done" }
+
+    expect test_db.rows("select 1 from restriction").size == 3
+    expect test_db.rows("select 1 from repair").size == 2
   })
 }
