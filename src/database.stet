@@ -129,5 +129,11 @@ pub Migrations is db.Schema {
           and new.to_milepost = old.to_milepost
         """,
     ),
+    // Serializable transactions alone would let a restriction commit just after the repair.
+    db_rules.on_insert(
+      "restriction_precedes_repair",
+      "restriction",
+      "not exists (select 1 from repair where defect_id = new.defect_id)",
+    ),
   ]
 }

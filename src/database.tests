@@ -36,6 +36,21 @@ test "the database refuses a lift with no repair" {
   })
 }
 
+test "the database refuses a new restriction for a repaired defect" {
+  with_records(() => {
+    expect attempt("""
+      insert into restriction (track_id, defect_id, from_milepost, to_milepost, mph, placed_by)
+      values (1, 3, 11, 13, 10, 2)
+      """)
+      .contains("restriction_precedes_repair")
+    expect attempt("""
+      insert into restriction (track_id, defect_id, from_milepost, to_milepost, mph, placed_by)
+      values (1, 4, 11, 13, 10, 2)
+      """)
+      == "done"
+  })
+}
+
 test "the database refuses to rewrite or delete a record" {
   with_records(() => {
     rewrites: List<Sql> = [

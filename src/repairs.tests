@@ -1,4 +1,7 @@
-import server/scenarios
+import tasks
+import server/db
+import server/scenarios { wait }
+import server/test_db
 import ./scenes { hire, is_refused, listed, post_defect, post_repair, post_restriction, with_crew }
 
 with scenarios
@@ -30,5 +33,73 @@ test "a repaired defect takes no new restriction" {
     _ = post_defect(crew.inspector, 12)
     _ = post_repair(crew.inspector, 1)
     expect is_refused(post_restriction(crew.inspector, 1, 11, 13, 10), 409, "already_repaired")
+  })
+}
+
+// Holds up Ida's writes after their checks, since a foreign key needs her account's row. Returns
+// whether one was waiting when it let go. A transaction can't sleep, so it keeps asking.
+fn hold_ida_until(release: Moment) -> Bool {
+  with db.Pool = db.new_pool(), db.Db = test_db.of_scene() {
+    db.transaction(tx => {
+      tx.execute(db.unchecked("select 1 from account where id = 2 for update"))
+      while Clock.now() < release { _ = tx.one<Int>("select 1") }
+      tx.one<Int>(db.unchecked("""
+        select 1 from pg_locks where not granted and pg_backend_pid() = any(pg_blocking_pids(pid))
+        """))
+        is not none
+    })
+  }
+}
+
+// If it were saved, a supervisor could lift it on the strength of a repair that came before it.
+test "a restriction that's overtaken by its defect's repair is refused" {
+  with_crew(crew => {
+    ian = hire("Ian", :inspector)
+    _ = post_defect(crew.inspector, 12)
+    release = Clock.now() + 500ms
+    (was_held, placing, is_repair_first) = tasks.all(
+      () => hold_ida_until(release),
+      () => {
+        wait(100ms)
+        post_restriction(crew.inspector, 1, 11, 13, 10)
+      },
+      () => {
+        wait(300ms)
+        post_repair(ian, 1).status() == 201 and Clock.now() < release
+      },
+    )
+
+    expect was_held and is_repair_first
+    expect is_refused(placing, 409, "already_repaired")
+    expect listed("/restrictions") == []
+  })
+}
+
+test "a restriction that races its defect's repair is saved before it, or not at all" {
+  with_crew(crew => {
+    ian = hire("Ian", :inspector)
+    _ = post_defect(crew.inspector, 12)
+    head_start = 10ms * each(-3..=3)
+    (placing, at_repair) = simulate(
+      only: [],
+      () => tasks.all(
+        () => {
+          wait(30ms - head_start)
+          post_restriction(crew.inspector, 1, 11, 13, 10)
+        },
+        () => {
+          wait(30ms)
+          expect post_repair(ian, 1).status() == 201
+          listed("/restrictions")
+        },
+      ),
+    )
+
+    expect listed("/restrictions") == at_repair
+    if placing.status() == 201 {
+      expect at_repair == [placing.int_at("id")]
+    } else {
+      expect is_refused(placing, 409, "already_repaired") and at_repair == []
+    }
   })
 }
