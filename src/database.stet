@@ -135,5 +135,45 @@ pub Migrations is db.Schema {
       "restriction",
       "not exists (select 1 from repair where defect_id = new.defect_id)",
     ),
+    // A record's author has to have the right role, so each gets a column that holds just that
+    // role. As rules, these made one person's writes take turns. `not valid` leaves old rows
+    // unchecked, since a bad one can't be mended and would stop the server from starting.
+    db.step("add_account_role_key", "alter table account add unique (id, role)"),
+    db.step(
+      "add_logged_as",
+      """
+        alter table defect
+          add logged_as text not null default 'inspector' check (logged_as = 'inspector'),
+          add constraint logged_by_inspector
+            foreign key (logged_by, logged_as) references account (id, role) not valid
+        """,
+    ),
+    db.step(
+      "add_placed_as",
+      """
+        alter table restriction
+          add placed_as text not null default 'inspector' check (placed_as = 'inspector'),
+          add constraint placed_by_inspector
+            foreign key (placed_by, placed_as) references account (id, role) not valid
+        """,
+    ),
+    db.step(
+      "add_recorded_as",
+      """
+        alter table repair
+          add recorded_as text not null default 'inspector' check (recorded_as = 'inspector'),
+          add constraint recorded_by_inspector
+            foreign key (recorded_by, recorded_as) references account (id, role) not valid
+        """,
+    ),
+    db.step(
+      "add_lifted_as",
+      """
+        alter table restriction
+          add lifted_as text not null default 'supervisor' check (lifted_as = 'supervisor'),
+          add constraint lifted_by_supervisor
+            foreign key (lifted_by, lifted_as) references account (id, role) not valid
+        """,
+    ),
   ]
 }

@@ -2,15 +2,19 @@
 import sql
 import server/scenarios
 import server/test_db
-import ./scenes { post_defect, post_lift, post_repair, post_restriction, post_track, with_crew }
+import ./scenes {
+  admin, hire, post_defect, post_lift, post_repair, post_restriction, post_track, with_crew,
+  with_server_on,
+}
 
 with scenarios
 
 // Restrictions 1 and 2 are for the repaired defect 1, and the first is lifted. Restriction 3 is for
 // defect 2, which has no repair. Defect 3 has a repair and no restriction, and defect 4 has
-// neither.
+// neither. Accounts 5 and 6 are an inspector and a supervisor whom no record names.
 fn with_records(scene: fn()) {
   with_crew(crew => {
+    _ = (hire("Ian", :inspector), hire("Sue", :supervisor))
     for _ in 0..4 { _ = post_defect(crew.inspector, 12) }
     for defect_id in [1, 1, 2] { _ = post_restriction(crew.inspector, defect_id, 11, 13, 10) }
     for defect_id in [1, 3] { _ = post_repair(crew.inspector, defect_id) }
@@ -22,7 +26,9 @@ fn with_records(scene: fn()) {
 // Returns why the database refused the statement, or "done".
 fn attempt(statement: Sql) -> Text {
   with db.Pool = db.new_pool(), db.Db = test_db.of_scene() {
-    _ = db.execute(db.unchecked(statement)) catch e { return "{e}" }
+    _ = db.execute(db.unchecked(statement)) catch e {
+      return if e.cause is :foreign_key(name) | :constraint(name) { name } else { "{e}" }
+    }
   }
 
   "done"
@@ -51,10 +57,44 @@ test "the database refuses a new restriction for a repaired defect" {
   })
 }
 
+test "the database refuses a record whose author has the wrong role" {
+  with_records(() => {
+    writes: List<(Sql, Text)> = [
+      (
+        """
+          insert into defect (track_id, milepost, description, logged_by)
+          values (1, 12, 'cracked rail', 3)
+          """,
+        "logged_by_inspector",
+      ),
+      (
+        """
+          insert into restriction (track_id, defect_id, from_milepost, to_milepost, mph, placed_by)
+          values (1, 4, 11, 13, 10, 4)
+          """,
+        "placed_by_inspector",
+      ),
+      (
+        "insert into repair (defect_id, description, recorded_by) values (2, 'welded', 3)",
+        "recorded_by_inspector",
+      ),
+      (
+        "update restriction set lifted_by = 2, lifted_at = now() where id = 2",
+        "lifted_by_supervisor",
+      ),
+      (
+        "update restriction set (lifted_by, lifted_as, lifted_at) = (2, 'inspector', now()) where id = 2",
+        "restriction_lifted_as_check",
+      ),
+    ]
+    for (write, constraint) in writes { expect attempt(write).contains(constraint) }
+  })
+}
+
 test "the database refuses to rewrite or delete a record" {
   with_records(() => {
     rewrites: List<Sql> = [
-      "update restriction set lifted_by = 4 where id = 1",
+      "update restriction set lifted_by = 6 where id = 1",
       "update restriction set lifted_by = null, lifted_at = null where id = 1",
       "update restriction set id = 9 where id = 3",
       "update restriction set defect_id = 1 where id = 3",
@@ -62,7 +102,7 @@ test "the database refuses to rewrite or delete a record" {
       "update restriction set to_milepost = 12 where id = 3",
       "update restriction set mph = 50 where id = 3",
       "update restriction set starts_at = now() where id = 3",
-      "update restriction set placed_by = 4 where id = 3",
+      "update restriction set placed_by = 5 where id = 3",
       "update restriction set placed_at = now() where id = 3",
     ]
     for rewrite in rewrites {
@@ -70,7 +110,7 @@ test "the database refuses to rewrite or delete a record" {
     }
 
     expect attempt("delete from restriction where id = 1").contains("restriction_is_kept")
-    expect attempt("update repair set recorded_by = 4").contains("repair_is_final")
+    expect attempt("update repair set recorded_by = 5").contains("repair_is_final")
     expect attempt("delete from repair where defect_id = 3").contains("repair_is_kept")
     expect attempt("update defect set milepost = 1").contains("defect_is_final")
     expect attempt("delete from defect where id = 4").contains("defect_is_kept")
@@ -81,7 +121,7 @@ test "the database refuses to change who an account is" {
   with_records(() => {
     rewrites: List<Sql> = [
       "update account set name = 'Mal' where id = 2",
-      "update account set role = 'dispatcher' where id = 3",
+      "update account set role = 'supervisor' where id = 4",
       "update account set id = 9 where id = 4",
     ]
     for rewrite in rewrites {
@@ -130,5 +170,26 @@ test "the database refuses to empty a table" {
 
     expect test_db.rows("select 1 from restriction").size == 3
     expect test_db.rows("select 1 from repair").size == 2
+  })
+}
+
+test "a database from the first release is upgraded with its records" {
+  first_release = Migrations.steps[..15]
+  records: List<Sql> = [
+    "insert into track values (1, 'Main', 0, 100, 60)",
+    "insert into account values (2, 'Ida', 'inspector'), (3, 'Sam', 'supervisor')",
+    "insert into defect values (1, 1, 12, 'cracked rail', 2), (2, 1, 12, 'fouled ballast', 2)",
+    """
+      insert into restriction (id, track_id, defect_id, from_milepost, to_milepost, mph, placed_by)
+      values (1, 1, 1, 11, 13, 10, 2), (2, 1, 2, 11, 13, 30, 2)
+      """,
+    "insert into repair values (1, 'rail replaced', 2)",
+    "update restriction set lifted_by = 3, lifted_at = now() where id = 1",
+    "update account set role = 'dispatcher' where id = 3",  // Nothing stopped this then.
+  ]
+  with_server_on(first_release, records, () => {
+    expect admin().get("/restrictions/1").int_at("lifted_by") == 3
+    expect admin().get("/tracks/1/speeds").int_at("segments.1.mph") == 30
+    expect attempt("update account set name = 'Mal'").contains("account_is_the_same_person")
   })
 }
