@@ -31,6 +31,13 @@ spec fn is_responsible(cause: Cause, mph: Mph, limits: [Limit]) -> Bool {
     and cause.span.to <= limit.span.to
 }
 
+// No limit of the same speed that comes before the cause's lies on any of its ground.
+spec fn is_earliest(cause: Cause, mph: Mph, limits: [Limit]) -> Bool {
+  every index, limit in limits {
+    if limit.mph == mph and limit.span.overlaps(cause.span) { cause.index <= index }
+  }
+}
+
 // A segment at normal speed blames nothing, and a slower one has a cause for all of its length.
 spec fn is_explained(segment: Segment, normal: Mph, limits: [Limit]) -> Bool {
   causes = segment.causes
@@ -39,7 +46,9 @@ spec fn is_explained(segment: Segment, normal: Mph, limits: [Limit]) -> Bool {
     and causes[0].span.from == segment.span.from
     and causes[causes.size - 1].span.to == segment.span.to
     and (every i in 1..causes.size { causes[i - 1].span.to == causes[i].span.from })
-    and every cause in causes { is_responsible(cause, segment.mph, limits) }
+    and every cause in causes {
+      is_responsible(cause, segment.mph, limits) and is_earliest(cause, segment.mph, limits)
+    }
 }
 
 // The segments run from one milepost to the other, and each begins where the last one's speed ends.
@@ -96,6 +105,10 @@ fn lowest_at(point: Milepost, normal: Mph, limits: [Limit]) -> Size? {
 
   claim every limit in limits {
     if limit.span.covers(point) { speed_under(result, normal, limits) <= limit.mph }
+  }
+
+  claim every index, limit in limits {
+    if result is some(i) and limit.span.covers(point) and limit.mph == limits[i].mph { i <= index }
   }
 
   var lowest: Size? = none, mph = normal
