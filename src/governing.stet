@@ -17,14 +17,14 @@ spec fn Span.covers(self, point: Milepost) -> Bool { @from <= point < @to }
 spec fn Span.overlaps(self, other: Span) -> Bool { @from < other.to and other.from < @to }
 
 // No point of the segment is faster than normal, or than a limit on that ground.
-spec fn is_safe(segment: Segment, normal: Mph, limits: [Limit]) -> Bool {
+pub spec fn is_safe(segment: Segment, normal: Mph, limits: [Limit]) -> Bool {
   segment.mph <= normal and every limit in limits {
     if limit.span.overlaps(segment.span) { segment.mph <= limit.mph }
   }
 }
 
 // The cause names a limit of this very speed, which covers all of the cause's ground.
-spec fn is_responsible(cause: Cause, mph: Mph, limits: [Limit]) -> Bool {
+pub spec fn is_responsible(cause: Cause, mph: Mph, limits: [Limit]) -> Bool {
   limits.get(cause.index) is some(limit)
     and limit.mph == mph
     and limit.span.from <= cause.span.from
@@ -32,14 +32,14 @@ spec fn is_responsible(cause: Cause, mph: Mph, limits: [Limit]) -> Bool {
 }
 
 // No limit of the same speed that comes before the cause's lies on any of its ground.
-spec fn is_earliest(cause: Cause, mph: Mph, limits: [Limit]) -> Bool {
+pub spec fn is_earliest(cause: Cause, mph: Mph, limits: [Limit]) -> Bool {
   every index, limit in limits {
     if limit.mph == mph and limit.span.overlaps(cause.span) { cause.index <= index }
   }
 }
 
 // A segment at normal speed blames nothing, and a slower one has a cause for all of its length.
-spec fn is_explained(segment: Segment, normal: Mph, limits: [Limit]) -> Bool {
+pub spec fn is_explained(segment: Segment, normal: Mph, limits: [Limit]) -> Bool {
   causes = segment.causes
   if segment.mph == normal { return causes.size == 0 }
   causes.size > 0
@@ -52,7 +52,7 @@ spec fn is_explained(segment: Segment, normal: Mph, limits: [Limit]) -> Bool {
 }
 
 // The segments run from one milepost to the other, and each begins where the last one's speed ends.
-spec fn run_between(found: [Segment], from: Milepost, to: Milepost) -> Bool {
+pub spec fn run_between(found: [Segment], from: Milepost, to: Milepost) -> Bool {
   if found.size == 0 { return from == to }
   found[0].span.from == from and found[found.size - 1].span.to == to and every i in 1..found.size {
     found[i - 1].span.to == found[i].span.from and found[i - 1].mph != found[i].mph
