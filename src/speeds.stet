@@ -75,6 +75,33 @@ fn show_speeds(_: SignedIn<Text>, request: http.Request, track_id: Int, trip: Tr
 fn survey(edit tx: Tx, track_id: Int, trip: Trip) -> Survey {
   claim if succeeds { briefing.is_in_order_placed(result.in_force) }
 
+  // No `until` hides a restriction that has started, or one that starts by then.
+  claim if succeeds {
+    if trip.until is some(asked) and asked > result.as_of {
+      result.until == asked
+    } else {
+      result.until == result.as_of
+    }
+  }
+
+  // The route is the one that was asked for, on the track whose normal speed this is.
+  claim if succeeds {
+    any Trip.route_on(asked, track) returned route {
+      asked == trip and route == result.route and track.normal_mph == result.normal_mph
+    }
+  }
+
+  // The restrictions are all that were found on that ground, up to that time.
+  claim if succeeds {
+    any find_in_force(_, id, span, until) returned found {
+      id == track_id
+        and span.from == min(result.route.from, result.route.to)
+        and span.to == max(result.route.from, result.route.to)
+        and until == result.until
+        and identical(found, result.in_force)
+    }
+  }
+
   track = error.found(tx.find<Track>(access.tracks(), track_id))
   route = trip.route_on(track)
 
@@ -87,6 +114,14 @@ fn survey(edit tx: Tx, track_id: Int, trip: Trip) -> Survey {
 }
 
 fn Trip.route_on(self, track: Track) -> Route {
+  spec start = @from_milepost else track.from_milepost
+  spec end = @to_milepost else track.to_milepost
+  claim succeeds
+    == (start != end
+      and track.from_milepost <= start <= track.to_milepost
+      and track.from_milepost <= end <= track.to_milepost)
+  claim if succeeds { result.from == start and result.to == end }
+
   from = @from_milepost else track.from_milepost
   to = @to_milepost else track.to_milepost
   track.check_has(from)
