@@ -17,6 +17,12 @@ import ./restrictions
 import ./speeds
 import ./tracks
 
+// No route, including one that's added later, can place a restriction without checking one in the
+// same transaction. The database has no rule that it lies on its track and slows trains there.
+claim before access.restrictions_to_place(_) inside db.change {
+  restrictions.NewRestriction.check_protects returned _
+}
+
 fn add_routes(edit router: http.Router<Text>) {
   accounts.add_routes(edit router)
   tracks.add_routes(edit router)
