@@ -1,76 +1,144 @@
-// Compares the server with a model that's written from the spec, a mile at a time.
+// Compares the server with a model that's written from the spec, a stretch of track at a time.
+import json
 import server/scenarios { Reply, kill, move_clock, start }
-import ./scenes {
-  Crew, post_defect, post_lift, post_repair, post_restriction, post_track, with_crew,
-}
+import ./scenes { Crew, admin, post_lift, post_repair, post_restriction, post_track, with_crew }
 import ./values { Miles }
 
 with scenarios
 
-type Mile = Int where 0 <= it <= 6
+// Every range ends at two of these, so ranges often meet or overlap, and may lie apart. They
+// include the track's ends. Stretch n is the ground from post n to the next.
+const mileposts: List<Miles> = [0, 0.5, 2.999, 3, 3.001, 9.75, 10, 100]
+
+type Post = Int where 0 <= it <= 7
 type Choice = Int where 0 <= it <= 2
+type Pick = Int where 0 <= it <= 6
 
-// Defects 1 and 2 are on track 1, and defect 3 is on track 2. Each is at milepost 3.
-data Order { defect: Choice, from: Mile, to: Mile, tens_of_mph: Choice, hours_ahead: Choice }
-  where from <= 3 <= to and from < to
+// The trips are on track 1, so it's drawn more often.
+const track_ids: List<Int> = [1, 1, 2]
+const limits: List<Int> = [0, 10, 20]
+const normal_speeds: List<Int> = [10, 20, 70]
 
-type Action = place(Order) | repair(Choice) | lift(Mile) | pass_hour | restart
+// With `shares_defect`, it's for a defect that it reaches, if there is one. Otherwise it's for a
+// new one at an end of its range.
+data Order {
+  track: Choice,
+  from: Post,
+  to: Post,
+  limit: Choice,
+  hours_ahead: Choice,
+  shares_defect: Bool,
+} where from < to
+
+// `until` is in hours from the start of this one, so it may have passed.
+type Hours = Int where -1 <= it <= 2
+data Trip { from: Post, to: Post, until: Hours? } where from != to
+
+type Action =
+  | place(Order)
+  | repair(Pick)
+  | lift(Pick)
+  | repair_and_lift(Pick)
+  | set_normal(track: Choice, speed: Choice)
+  | pass_hour
+  | restart
 
 // Each run begins with some restrictions, so that most of its actions have something to change.
 type Orders = List<Order> where 2 <= it.size <= 5
 type Actions = List<Action> where it.size <= 12
 
-data Placed { id: Int, order: Order, start_hour: Int, is_lifted: Bool = false }
-data Model { placed: List<Placed> = [], repaired: Set<Int> = Set(), hour: Int = 9 }
+data Defect { id: Int, track_id: Int, post: Post, is_repaired: Bool = false }
+data Placed { id: Int, order: Order, defect_at: Size, start_hour: Int, is_lifted: Bool = false }
 
-// A mile of a trip. The ids are 0 where nothing slows it.
-data MileSpeed { mile: Int, mph: Int, restriction_id: Int = 0, defect_id: Int = 0 }
+data Model {
+  defects: List<Defect> = [],
+  placed: List<Placed> = [],
+  normal_mph: Map<Int, Int> = Map.of_pairs([(1, 60), (2, 60)]),
+  hour: Int = 9,
+}
 
-fn Model.speed_on(self, mile: Int) -> MileSpeed {
-  var speed = MileSpeed { mile, mph: 60 }
+data Blame { restriction_id: Int, defect_id: Int, milepost: Miles, description: Text }
+data StretchSpeed { stretch: Int, mph: Int, blame: Blame? = none }
+
+fn Defect.description(self) -> Text { "defect number {@id}" }
+fn time_at(hour: Int) -> Text { "2027-03-01T{hour.zero_pad(2)}:00:00Z" }
+
+fn Model.speed_on(self, stretch: Int, until_hour: Int) -> StretchSpeed {
+  var speed = StretchSpeed { stretch, mph: @normal_mph[1] }
   for placed in @placed {
-    order = placed.order
-    mph = order.tens_of_mph * 10
-    is_in_force = not placed.is_lifted and placed.start_hour <= @hour
-    is_here = order.defect != 2 and order.from <= mile < order.to
-    if is_in_force and is_here and mph < speed.mph {
-      speed = MileSpeed { mile, mph, restriction_id: placed.id, defect_id: order.defect + 1 }
+    (order, defect) = (placed.order, @defects[placed.defect_at])
+    has_started = placed.start_hour <= @hour or placed.start_hour <= until_hour
+    is_here = defect.track_id == 1 and order.from <= stretch < order.to
+    if has_started and not placed.is_lifted and is_here and limits[order.limit] < speed.mph {
+      blame = Blame {
+        restriction_id: placed.id,
+        defect_id: defect.id,
+        milepost: mileposts[defect.post],
+        description: defect.description(),
+      }
+
+      speed = StretchSpeed { stretch, mph: limits[order.limit], blame }
     }
   }
 
   speed
 }
 
+// Returns the position of the order's defect, and logs it if it's new.
+fn Model.defect_for(edit self, crew: Crew, order: Order) -> Size {
+  track_id = track_ids[order.track]
+  reached = @defects.find_where(it => it.track_id == track_id and order.from <= it.post <= order.to)
+  if order.shares_defect and reached is some(at) { return at }
+
+  at = @defects.size
+  defect = Defect { id: at + 1, track_id, post: if at % 2 == 0 { order.from } else { order.to } }
+  body =
+    json.object().put("milepost", mileposts[defect.post]).put("description", defect.description())
+  expect crew.inspector.post("/tracks/{track_id}/defects", body.finish()).int_at("id") == defect.id
+  @defects.push(defect)
+  at
+}
+
 fn Model.place(edit self, crew: Crew, order: Order) {
-  start_hour = @hour + order.hours_ahead
-  reply = post_restriction(
-    crew.inspector,
-    order.defect + 1,
-    Miles(order.from),
-    Miles(order.to),
-    order.tens_of_mph * 10,
-    "2027-03-01T{start_hour.zero_pad(2)}:00:00Z",
-  )
-  expect reply.status() == if @repaired.has(order.defect) { 409 } else { 201 }
+  defect_at = @defect_for(crew, order)
+  (defect, mph, start_hour) = (@defects[defect_at], limits[order.limit], @hour + order.hours_ahead)
+  (from, to) = (mileposts[order.from], mileposts[order.to])
+  reply = post_restriction(crew.inspector, defect.id, from, to, mph, time_at(start_hour))
+  is_slower = mph < @normal_mph[defect.track_id]
+  expect reply.status() == if not is_slower { 400 } else if defect.is_repaired { 409 } else { 201 }
   if reply.status() == 201 {
-    @placed.push(Placed { id: reply.int_at("id"), order, start_hour })
+    @placed.push(Placed { id: reply.int_at("id"), order, defect_at, start_hour })
   }
+}
+
+fn Model.repair(edit self, crew: Crew, at: Size) {
+  edit defect = @defects[at]
+  expect post_repair(crew.inspector, defect.id).status()
+    == if defect.is_repaired { 409 } else { 201 }
+  defect.is_repaired = true
+}
+
+fn Model.lift(edit self, crew: Crew, at: Size) {
+  may_lift = @defects[@placed[at].defect_at].is_repaired and not @placed[at].is_lifted
+  expect post_lift(crew.supervisor, @placed[at].id).status() == if may_lift { 200 } else { 409 }
+  if may_lift { @placed[at].is_lifted = true }
 }
 
 fn Model.act(edit self, crew: Crew, action: Action) {
   match action {
     :place(order) => @place(crew, order)
-    :repair(defect) => {
-      status = if @repaired.has(defect) { 409 } else { 201 }
-      expect post_repair(crew.inspector, defect + 1).status() == status
-      @repaired.add(defect)
+    :repair(pick) => @repair(crew, pick % @defects.size)
+    :lift(pick) => @lift(crew, pick % @placed.size)
+    :repair_and_lift(pick) => {
+      at = pick % @placed.size
+      @repair(crew, @placed[at].defect_at)
+      @lift(crew, at)
     }
-    :lift(choice) => {
-      at = choice % @placed.size
-      edit placed = @placed[at]
-      may_lift = @repaired.has(placed.order.defect) and not placed.is_lifted
-      expect post_lift(crew.supervisor, placed.id).status() == if may_lift { 200 } else { 409 }
-      if may_lift { placed.is_lifted = true }
+    :set_normal(track, speed) => {
+      (track_id, mph) = (track_ids[track], normal_speeds[speed])
+      body = json.object().put("normal_mph", mph).finish()
+      expect admin().patch("/tracks/{track_id}", body).status() == 200
+      @normal_mph[track_id] = mph
     }
     :pass_hour => {
       move_clock(1h)
@@ -83,55 +151,78 @@ fn Model.act(edit self, crew: Crew, action: Action) {
   }
 }
 
-// The miles that a train covers between two mileposts, each known by its lower end.
-fn miles_between(from: Int, to: Int) -> List<Int> {
+// The stretches that a train covers between two posts, in the order that it meets them.
+fn stretches_between(from: Int, to: Int) -> List<Int> {
   List.filled_by((to - from).abs(), i => if from < to { from + i } else { from - 1 - i })
 }
 
-fn miles_at(reply: Reply, path: Str) -> List<Int> {
+fn miles_at(reply: Reply, path: Str) -> Miles { json.decode<Miles>(reply.json_at(path)) }
+
+fn stretches_at(reply: Reply, path: Str) -> List<Int> {
   ends = ["from", "to"].map(end => {
-    reply.json_at("{path}.{end}_milepost").trim_suffix(".000").to_int() else panic("a whole mile")
+    mileposts.find(miles_at(reply, "{path}.{end}_milepost")) else panic("no range ends there")
   })
 
-  miles_between(ends[0], ends[1])
+  expect ends[0] != ends[1]
+  stretches_between(ends[0], ends[1])
 }
 
-fn speeds_in(reply: Reply, segment: Str) -> List<MileSpeed> {
-  (miles, mph) = (miles_at(reply, segment), reply.int_at("{segment}.mph"))
+fn speeds_in(reply: Reply, segment: Str) -> List<StretchSpeed> {
+  (stretches, mph) = (stretches_at(reply, segment), reply.int_at("{segment}.mph"))
   cause_count = reply.int_at("{segment}.causes.size")
-  if cause_count == 0 { return miles.map(mile => MileSpeed { mile, mph }) }
-
-  var speeds = List<MileSpeed>()
-  for i in 0..cause_count {
-    cause = "{segment}.causes.{i}"
-    restriction_id = reply.int_at("{cause}.restriction_id")
-    defect_id = reply.int_at("{cause}.defect_id")
-    for mile in miles_at(reply, cause) {
-      speeds.push(MileSpeed { mile, mph, restriction_id, defect_id })
-    }
+  if cause_count == 0 {
+    return stretches.map(stretch => StretchSpeed { stretch, mph })
   }
 
-  expect speeds.map(speed => speed.mile) == miles
+  var speeds = List<StretchSpeed>()
+  for i in 0..cause_count {
+    cause = "{segment}.causes.{i}"
+    blame = Blame {
+      restriction_id: reply.int_at("{cause}.restriction_id"),
+      defect_id: reply.int_at("{cause}.defect_id"),
+      milepost: miles_at(reply, "{cause}.defect_milepost"),
+      description: reply.text_at("{cause}.defect_description"),
+    }
+
+    for stretch in stretches_at(reply, cause) { speeds.push(StretchSpeed { stretch, mph, blame }) }
+  }
+
+  expect speeds.map(speed => speed.stretch) == stretches
   speeds
 }
 
-fn Model.check_trip(self, crew: Crew, from: Int, to: Int) {
-  reply = crew.dispatcher.get("/tracks/1/speeds?from_milepost={from}&to_milepost={to}")
+fn Model.check_trip(self, crew: Crew, trip: Trip) {
+  until_hour = @hour + (trip.until else 0)
+  var query = "from_milepost={mileposts[trip.from]}&to_milepost={mileposts[trip.to]}"
+  if trip.until is not none { query += "&until={time_at(until_hour)}" }
+  reply = crew.dispatcher.get("/tracks/1/speeds?{query}")
+
   segments = List.filled_by(reply.int_at("segments.size"), i => speeds_in(reply, "segments.{i}"))
-  expected = miles_between(from, to).map(mile => @speed_on(mile))
+  expected = stretches_between(trip.from, trip.to).map(stretch => @speed_on(stretch, until_hour))
   expect segments == expected.chunks_by(speed => speed.mph).map(chunk => copy chunk)
+  expect reply.int_at("normal_mph") == @normal_mph[1]
+  expect reply.text_at("until")
+    == if until_hour > @hour {
+      time_at(until_hour).replace("Z", ".000Z")
+    } else {
+      reply.text_at("as_of")
+    }
 }
 
-test "the server agrees with a mile-by-mile model" (orders: Orders, actions: Actions) {
+test "the server agrees with a stretch-by-stretch model" (
+  orders: Orders,
+  actions: Actions,
+  trip: Trip,
+) {
   set_time_limit(5m)
   with_crew(crew => {
     _ = post_track("Branch")
-    for track_id in [1, 1, 2] { _ = post_defect(crew.inspector, 3, track_id) }
     var model = Model {}
     for action in orders.map(order => Action.place(order)) + actions {
       model.act(crew, action)
-      model.check_trip(crew, 0, 7)
-      model.check_trip(crew, 5, 1)
+      model.check_trip(crew, Trip { from: 0, to: 7, until: none })
+      model.check_trip(crew, Trip { from: 7, to: 0, until: 1 })
+      model.check_trip(crew, trip)
     }
   })
 }
