@@ -1,5 +1,8 @@
 import server/scenarios { anonymous }
-import ./scenes { admin, hire, is_refused, with_server, with_token }
+import server/two_worlds
+import ./scenes {
+  admin, hire, is_refused, post_defect, post_restriction, post_track, with_server, with_token,
+}
 
 with scenarios
 
@@ -35,5 +38,28 @@ test "no stored token has the admin's rights" {
     )
     expect admin().post("/accounts/1/token", "").status() == 404
     expect hire("Sam", :supervisor).post("/accounts/2/token", "").status() == 403
+  })
+}
+
+// Whoever learned another's token could sign records in their name.
+test "no reply depends on what's stored of someone else's token" {
+  set_time_limit(5m)
+  two_worlds.run(with_server, worlds => {
+    (sue, ida) = (hire("Sue", :supervisor), hire("Ida", :inspector))
+    _ = (post_track("Main"), post_defect(ida, 12), post_restriction(ida, 1, 11, 13, 10))
+    _ = worlds.secretly(
+      owner: sue,
+      outsiders: [ida, hire("Sam", :supervisor), admin(), anonymous()],
+      () => admin().delete("/accounts/2/token"),
+    )
+  })
+}
+
+test "a token isn't kept to answer a retry" {
+  with_server(() => {
+    _ = hire("Ida", :inspector)
+    retrying = admin().with_header("idempotency-key", "k")
+    tokens = List.filled_by(2, _ => retrying.post("/accounts/2/token", "").text_at("token"))
+    expect tokens[0] != tokens[1]
   })
 }
