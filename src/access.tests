@@ -1,5 +1,6 @@
 import server/access_test { Customer }
 import server/db
+import server/request_search
 import server/scenarios { TestClient, anonymous }
 import server/test_db
 import ./scenes {
@@ -27,6 +28,15 @@ const reads: List<Text> = [
   "/defects/1/repair", "/restrictions", "/restrictions/1",
 ]
 
+fn every_row() -> List<List<Text?>> {
+  test_db.rows("""
+    select account::text from account union all select track::text from track
+      union all select defect::text from defect union all select repair::text from repair
+      union all select restriction::text from restriction
+    order by 1
+    """)
+}
+
 test "each write is for one role, and every role can read" {
   with_crew(crew => {
     callers: List<(Role, TestClient)> = [
@@ -36,12 +46,16 @@ test "each write is for one role, and every role can read" {
       (:admin, admin()),
     ]
     for (allowed, method, path, body) in writes {
+      before = every_row()
       expect anonymous().call(method, path, body).status() == 401
       for (role, client) in callers {
         if role != allowed { expect client.call(method, path, body).status() == 403 }
       }
 
+      expect every_row() == before
+
       expect 200 <= callers[Int(allowed)].1.call(method, path, body).status() <= 204
+      expect every_row() != before
     }
 
     for path in reads {
@@ -123,4 +137,10 @@ fn set_up_crew(name: Str) -> Customer {
 test "no route lets a role change what isn't its own" {
   set_time_limit(5m)
   access_test.run(with_server, set_up_crew, [:shared("/*")], read_rows: test_db.rows)
+}
+
+// A rule of the database's gives a 500, so this finds a handler that leaves a refusal to one.
+test "no sequence of requests breaks a rule or gets a 500" (seed: request_search.Seed) {
+  set_time_limit(5m)
+  request_search.run(with_server, seed, set_up_crew, requests: 250)
 }

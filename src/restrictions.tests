@@ -93,6 +93,18 @@ test "a retry doesn't place a restriction twice, even if a reply is lost" {
   })
 }
 
+test "a key that was used before never stands in for a different restriction" {
+  with_crew(crew => {
+    _ = post_defect(crew.inspector, 12)
+    ida = crew.inspector.with_header("idempotency-key", "k")
+    ian = hire("Ian", :inspector).with_header("idempotency-key", "k")
+    expect post_restriction(ida, 1, 11, 13, 10).int_at("placed_by") == 2
+    expect post_restriction(ian, 1, 11, 13, 10).int_at("placed_by") == 5
+    expect is_refused(post_restriction(ida, 1, 11, 13, 5), 409, "key_reused")
+    expect listed("/restrictions") == [1, 2]
+  })
+}
+
 test "a restriction is lifted only after the repair of its own defect" {
   with_crew(crew => {
     for milepost in [12, 13] { _ = post_defect(crew.inspector, Miles(milepost)) }
