@@ -3,17 +3,18 @@
 ## Open questions about the spec
 - **Who records a repair?** The spec doesn't say. Only inspectors do, so that it takes two people to bring the speed back up: one to record the repair, and a supervisor to lift the restriction.
 - **Who adds tracks and accounts?** The spec doesn't say. An admin does, who can't record findings or lift restrictions.
-- **Which restriction is responsible when two have the same speed?** Segments break only where the limit changes, so one segment can have several causes, end to end. Where equal restrictions overlap, the one that was placed first is named.
-- **Can a repaired defect get a new restriction?** No, since the old repair would let it be lifted at once. The inspector logs a new defect.
+- **Which restriction is responsible when two have the same speed?** Segments break only where the limit changes, so one segment can have several causes, end to end. Where equal restrictions overlap, the one that was placed first, which has the lower id, is named.
+- **Can a repaired defect get a new restriction?** No, since the old repair would let it be lifted at once. The inspector logs a new defect. If the two are sent at once, the restriction is saved before the repair, or refused.
 - **How is a mistaken restriction withdrawn?** The spec allows no lift without a repair, so an inspector records a repair that says what happened. That goes for a restriction that hasn't started yet, too.
 - **Can a trip cross tracks, or a track have several normal speeds?** No. A track has one normal speed, and a trip runs along one track, in either direction. A longer journey is one request for each track.
+- **Should the lists refuse an unknown name in their query, as a trip does?** They ignore it. A misspelled filter shows more rows than were asked for, and changes no speed.
 
 ## Rules that must always hold
 1. A train is never given a speed above a restriction in force on that ground, or above the track's normal speed.
 2. A train is never slowed without a reason: each slow stretch names the restriction and the defect responsible, and normal speed returns where no restriction remains.
 3. A trip's segments cover all of it, in order, and break exactly where the limit changes.
 4. No restriction is lifted until its defect has a recorded repair, and lifting one leaves every other in force.
-5. The record of who placed and who lifted a restriction is never lost or rewritten.
+5. The record of who placed and who lifted a restriction is never lost or rewritten. It names the caller, and that account's name and role never change.
 6. Only inspectors record findings, only supervisors lift restrictions, and dispatchers change nothing.
 
 ## Other rules
@@ -23,5 +24,5 @@
 - A `starts_at` that has passed means at once, and is stored as null. A restriction never expires.
 - Speeds are never given for the past. An `until` that has passed counts as now, and the reply's `as_of` and `until` say which times were used.
 - If a track's normal speed is lowered to a restriction's or below, the normal speed governs, and that restriction isn't named. It governs again if the normal speed is raised.
-- Track names are unique. A track's name and extent, and an account's name and role, never change. Someone with a new role gets a new account.
+- Track names are unique. A track's name and extent, and an account's name and role, never change. Someone with a new role or a misspelled name gets a new account.
 - A name has 1 to 100 characters, and a description 1 to 1,000.

@@ -74,16 +74,32 @@ Send `Authorization: Bearer TOKEN`. Every role can read, and each write is for o
 - **A refusal** is JSON with an `error`, and often a `code` or a `field`. To retry a write safely, send an `Idempotency-Key` header.
 
 ## What's proved, checked and tested
-**Proved,** for any range, normal speed and list of restrictions in force (src/governing.stet):
-- No segment is faster than the normal speed, or than any restriction that overlaps it.
-- All of a slower segment is covered by the restrictions that it names, and each has exactly its speed. So normal speed applies wherever none is lower.
-- The segments cover the range end to end, and neighbors never have the same speed.
-- Working them out always ends, and never panics.
+**Proved of every answer that the speeds handler returns,** given the track and the restrictions that the database gave it (`is_right` in src/briefing.stet, and the claims in src/speeds.stet):
+- No segment is faster than the normal speed, or than any of those restrictions that overlaps it.
+- The segments run from the trip's start to its end, in the direction of travel, and neighbors never have the same speed.
+- A slower segment's causes cover it end to end, in that direction too. Each names a restriction of exactly that speed on all of that ground, with its defect's id, milepost and description. So normal speed applies wherever none is lower.
+- Where equal restrictions overlap, the one that was placed first (the lowest id) is named.
+- The restrictions were looked up for that track and that ground, up to the later of `until` and the database's time.
 
-It's also proved that a restriction passes its input check exactly when it has a length, lies on its track, reaches its defect and is below the normal speed.
+The proof stops at the SQL on one side and at the JSON on the other. That the query finds just the restrictions in force, each with its own defect, is only tested. So are reading the request, writing the JSON, and that a valid request gets an answer at all.
 
-**Checked by the database at every commit,** whichever program writes: a lifted restriction's defect has a repair; no defect, repair or restriction is removed by a `delete`; and none is updated, apart from one lift of a restriction.
+**Also proved:**
+- Working out the segments always ends, and never panics, though it can run out of memory (see below).
+- A trip's mileposts are accepted exactly when they differ and are both on the track.
+- A restriction passes its input check exactly when it has a length, lies on its track, reaches its defect and is below the normal speed. No route can place one unless that check has passed in the same transaction. That it saves the values that it checked is only tested.
+- A signed-in caller is admitted as an inspector or a supervisor exactly when they have that role, and under their own id. Finding the account for a token is only tested.
 
-**Only tested:** finding which restrictions are in force, which of two equal ones is named, turning segments into a reply in the direction of travel, and who may call each route. The tests compare the server with a mile-by-mile model, and try races, crashes and a lost database. A script runs two real servers with 5,000 restrictions on one track.
+**Checked by the database at run time,** whichever program writes, unless that program drops or disables the rules:
+- A lifted restriction's defect has a repair, and a repaired defect gets no new restriction.
+- No account, track, defect, repair or restriction is deleted or truncated.
+- No defect, repair or restriction is updated, apart from one lift of a restriction. An account's name and role never change, and nor do a track's name and extent.
+- A new defect, restriction or repair names an inspector, and a new lift names a supervisor.
+
+The database doesn't know who is calling. So each of this server's writes takes its table from src/access.stet, which **checks on every call** that the record names the caller.
+
+**Only tested,** besides the above: who may call each route, that a lift leaves the other restrictions in force, that an unknown name in a trip's query is refused, and that no reply depends on someone else's token.
+- The server is compared with a stretch-by-stretch model, through placings, repairs, lifts, changes of normal speed, passing time and restarts.
+- Other tests race two lifts, a placing against its defect's repair, and writes against a dispatcher's reads. They also try crashes, a lost database, generated requests, and an upgrade from the first release's tables.
+- A script runs two real servers with 5,000 restrictions on one track.
 
 The work for a trip grows with the square of the unlifted restrictions on it. With the longest descriptions, 5,000 took 0.3 s and 20,000 took 1.7 s. At 40,000 the request ran out of memory and got a 507, so such a trip has to be asked for in parts.

@@ -1,5 +1,5 @@
-// Turns the restrictions in force into the segments that a dispatcher is sent. The claims here are
-// about those very records, and share no helper with the code that makes them.
+// Turns the restrictions in force into the segments that a dispatcher is sent. `is_right` is about
+// those very records, and shares no helper with the code that makes them.
 import sql { Row }
 import ./governing { Cause, Limit, Segment, Span }
 import ./values { Milepost, Mph }
@@ -105,6 +105,7 @@ spec fn blames_rightly(cause: CauseView, mph: Mph, in_force: [InForce]) -> Bool 
   }
 }
 
+// Rules 1 to 3 of NOTES.md, and the rule for ties.
 pub spec fn is_right(
   segments: [SegmentView],
   route: Route,
