@@ -95,7 +95,7 @@ The proof stops at the SQL on one side and at the JSON on the other. That the qu
 - No defect, repair or restriction is updated, apart from one lift of a restriction. An account's name and role never change, and nor do a track's name and extent.
 - A new defect, restriction or repair names an inspector, and a new lift names a supervisor.
 
-The database doesn't know who is calling. So each of this server's writes takes its table from src/access.stet, which **checks on every call** that the record names the caller.
+The database doesn't know who is calling. That a defect, restriction, repair or lift names the caller is **checked on every call** by this server, in src/access.stet.
 
 **Only tested,** besides the above: who may call each route, that a lift leaves the other restrictions in force, that an unknown name in a trip's query is refused, and that no reply depends on someone else's token.
 - The server is compared with a stretch-by-stretch model, through placings, repairs, lifts, changes of normal speed, passing time and restarts.
