@@ -28,6 +28,16 @@ test "defects are listed by whether they're repaired" {
   })
 }
 
+// A defect's record doesn't say whether it's repaired, so the reader couldn't tell.
+test "a misspelled or blank filter doesn't list an unrepaired defect as repaired" {
+  with_crew(crew => {
+    _ = post_defect(crew.inspector, 12)
+    (query, field) = each(("repair=true", "repair"), ("repaired=", "repaired"))
+    reply = crew.supervisor.get("/defects?{query}")
+    expect reply.status() == 400 and reply.text_at("field") == field
+  })
+}
+
 test "a repaired defect takes no new restriction" {
   with_crew(crew => {
     _ = post_defect(crew.inspector, 12)

@@ -154,3 +154,20 @@ test "when two supervisors lift at once, the record names the one who succeeded"
     expect crew.dispatcher.get("/restrictions/1").int_at("lifted_by") == winner
   })
 }
+
+// A lift can't be undone, and its defect takes no new restriction.
+test "a request to lift a restriction later, or in part, doesn't lift all of it now" {
+  with_crew(crew => {
+    _ = post_defect(crew.inspector, 12)
+    _ = post_restriction(crew.inspector, 1, 11, 13, 10)
+    _ = post_repair(crew.inspector, 1)
+    (query, body, field) = each(
+      ("", `{"lifted_at":"2027-03-02T06:00:00Z"}`, "lifted_at"),
+      ("", `{"to_milepost":12}`, "to_milepost"),
+      ("?dry_run=true", "", "dry_run"),
+    )
+    reply = crew.supervisor.post("/restrictions/1/lift{query}", body)
+    expect is_refused(reply, 400, "unknown_name") and reply.text_at("field") == field
+    expect listed("/restrictions?lifted=false") == [1]
+  })
+}

@@ -139,6 +139,14 @@ test "an unknown name in a trip's query is refused, as one in a body is" {
   })
 }
 
+test "an `until` that's sent in a body is refused, and doesn't hide a restriction" {
+  with_crew(crew => {
+    slow(crew, 0, 50, 10, "2030-01-01T00:00:00Z")
+    reply = crew.dispatcher.call("GET", "/tracks/1/speeds", `{"until":"2031-01-01T00:00:00Z"}`)
+    expect is_refused(reply, 400, "unknown_name") and reply.text_at("field") == "until"
+  })
+}
+
 test "a trip's query may escape its names and have empty parts, but not repeat a name" {
   with_crew(crew => {
     slow(crew, 0, 50, 10, "2030-01-01T00:00:00Z")
