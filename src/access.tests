@@ -1,8 +1,9 @@
 import server/access_test { Customer }
 import server/db
 import server/request_search
-import server/scenarios { TestClient, anonymous }
+import server/scenarios { anonymous }
 import server/test_db
+import ./samples { every_row, reads, writes }
 import ./scenes {
   admin, hire, post_defect, post_lift, post_repair, post_restriction, post_track, with_crew,
   with_server,
@@ -10,57 +11,26 @@ import ./scenes {
 
 with scenarios
 
-// Each of these works once, in this order, for the role beside it.
-const writes: List<(Role, Text, Text, Text)> = [
-  (:admin, "POST", "/accounts", `{"name":"Al","role":"inspector"}`),
-  (:admin, "POST", "/accounts/5/token", ""),
-  (:admin, "DELETE", "/accounts/5/token", ""),
-  (:admin, "POST", "/tracks", `{"name":"B","from_milepost":0,"to_milepost":9,"normal_mph":30}`),
-  (:admin, "PATCH", "/tracks/1", `{"normal_mph":50}`),
-  (:inspector, "POST", "/tracks/1/defects", `{"milepost":5,"description":"cracked rail"}`),
-  (:inspector, "POST", "/defects/1/restrictions", `{"from_milepost":4,"to_milepost":6,"mph":10}`),
-  (:inspector, "POST", "/defects/1/repair", `{"description":"rail replaced"}`),
-  (:supervisor, "POST", "/restrictions/1/lift", ""),
-]
-
-const reads: List<Text> = [
-  "/accounts", "/accounts/1", "/tracks", "/tracks/1", "/tracks/1/speeds", "/defects", "/defects/1",
-  "/defects/1/repair", "/restrictions", "/restrictions/1",
-]
-
-fn every_row() -> List<List<Text?>> {
-  test_db.rows("""
-    select account::text from account union all select track::text from track
-      union all select defect::text from defect union all select repair::text from repair
-      union all select restriction::text from restriction
-    order by 1
-    """)
-}
-
 test "each write is for one role, and every role can read" {
   with_crew(crew => {
-    callers: List<(Role, TestClient)> = [
-      (:dispatcher, crew.dispatcher),
-      (:inspector, crew.inspector),
-      (:supervisor, crew.supervisor),
-      (:admin, admin()),
-    ]
     for (allowed, method, path, body) in writes {
       before = every_row()
       expect anonymous().call(method, path, body).status() == 401
-      for (role, client) in callers {
-        if role != allowed { expect client.call(method, path, body).status() == 403 }
+      for role in Role.all {
+        if role != allowed {
+          expect crew.member(role).call(method, path, body).status() == 403
+        }
       }
 
       expect every_row() == before
 
-      expect 200 <= callers[Int(allowed)].1.call(method, path, body).status() <= 204
+      expect 200 <= crew.member(allowed).call(method, path, body).status() <= 204
       expect every_row() != before
     }
 
     for path in reads {
       expect anonymous().get(path).status() == 401
-      for (_, client) in callers { expect client.get(path).status() == 200 }
+      for role in Role.all { expect crew.member(role).get(path).status() == 200 }
     }
   })
 }

@@ -45,6 +45,15 @@ pub fn hire(name: Str, role: Role) -> TestClient {
 
 pub data Crew { inspector: TestClient, supervisor: TestClient, dispatcher: TestClient }
 
+pub fn Crew.member(self, role: Role) -> TestClient {
+  match role {
+    :dispatcher => @dispatcher
+    :inspector => @inspector
+    :supervisor => @supervisor
+    :admin => admin()
+  }
+}
+
 // Starts with track 1, which runs from milepost 0 to 100 at 60 mph, and accounts 2 to 4.
 pub fn with_crew(scene: fn(Crew)) {
   with_server(() => {

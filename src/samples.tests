@@ -1,0 +1,45 @@
+// A request to each route that works in `with_crew`, for the tests that cover every route.
+import server/scenarios { fill_in_path, served_routes }
+import server/test_db
+import ./access { Role }
+import ./scenes { with_server }
+
+// Each of these works once, in this order, for the role beside it.
+pub const writes: List<(Role, Text, Text, Text)> = [
+  (:admin, "POST", "/accounts", `{"name":"Al","role":"inspector"}`),
+  (:admin, "POST", "/accounts/5/token", ""),
+  (:admin, "DELETE", "/accounts/5/token", ""),
+  (:admin, "POST", "/tracks", `{"name":"B","from_milepost":0,"to_milepost":9,"normal_mph":30}`),
+  (:admin, "PATCH", "/tracks/1", `{"normal_mph":50}`),
+  (:inspector, "POST", "/tracks/1/defects", `{"milepost":5,"description":"cracked rail"}`),
+  (:inspector, "POST", "/defects/1/restrictions", `{"from_milepost":4,"to_milepost":6,"mph":10}`),
+  (:inspector, "POST", "/defects/1/repair", `{"description":"rail replaced"}`),
+  (:supervisor, "POST", "/restrictions/1/lift", ""),
+]
+
+// These work after the writes.
+pub const reads: List<Text> = [
+  "/accounts", "/accounts/1", "/tracks", "/tracks/1", "/tracks/1/speeds", "/defects", "/defects/1",
+  "/defects/1/repair", "/restrictions", "/restrictions/1",
+]
+
+pub fn every_row() -> List<List<Text?>> {
+  test_db.rows("""
+    select account::text from account union all select track::text from track
+      union all select defect::text from defect union all select repair::text from repair
+      union all select restriction::text from restriction
+    order by 1
+    """)
+}
+
+test "every route but the health check has a sample" with scenarios {
+  samples =
+    writes.map(((_, method, path, _)) => "{method} {path}") + reads.map(path => "GET {path}")
+  with_server(() => {
+    unsampled = served_routes().filter(((method, pattern)) => {
+      not fill_in_path(pattern, ["1", "5"]).any(path => samples.has("{method} {path}"))
+    })
+
+    expect unsampled == [("GET", "/healthz")]
+  })
+}
