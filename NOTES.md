@@ -7,7 +7,6 @@
 - **Can a repaired defect get a new restriction?** No, since the old repair would let it be lifted at once. The inspector logs a new defect. If the two are sent at once, the restriction is saved before the repair, or refused.
 - **How is a mistaken restriction withdrawn?** The spec allows no lift without a repair, so an inspector records a repair that says what happened. That goes for a restriction that hasn't started yet, too.
 - **Can a trip cross tracks, or a track have several normal speeds?** No. A track has one normal speed, and a trip runs along one track, in either direction. A longer journey is one request for each track.
-- **Should the lists refuse an unknown name in their query, as a trip does?** They ignore it. A misspelled filter shows more rows than were asked for, and changes no speed.
 
 ## Rules that must always hold
 1. A train is never given a speed above a restriction in force on that ground, or above the track's normal speed.
@@ -16,6 +15,7 @@
 4. No restriction is lifted until its defect has a recorded repair, and lifting one leaves every other in force.
 5. The record of who placed and who lifted a restriction is never lost or rewritten. It names the caller, and that account's name and role never change.
 6. Only inspectors record findings, only supervisors lift restrictions, and dispatchers change nothing.
+7. No part of a query or a body is ignored. A route reads it, or refuses the request.
 
 ## Other rules
 - A defect has to be on its track, which includes both ends.

@@ -60,7 +60,7 @@ Send `Authorization: Bearer TOKEN`. Every role can read, and each write is for o
 
 | Read | Optional query |
 |-|-|
-| `GET /tracks/:id/speeds` | `from_milepost` and `to_milepost`, which default to the track's ends, and `until`. Any other name is refused |
+| `GET /tracks/:id/speeds` | `from_milepost` and `to_milepost`, which default to the track's ends, and `until` |
 | `GET /tracks`, `/tracks/:id`, `/accounts`, `/accounts/:id` | |
 | `GET /defects`, `/defects/:id`, `/defects/:id/repair` | For the list, `track_id` and `repaired=true` or `false` |
 | `GET /restrictions`, `/restrictions/:id` | For the list, `track_id`, `defect_id` and `lifted=true` or `false` |
@@ -71,6 +71,7 @@ Send `Authorization: Bearer TOKEN`. Every role can read, and each write is for o
 - **A restriction** is in force at once, or from its `starts_at` (RFC 3339), until it's lifted. To plan a trip, give its arrival time as `until`, and restrictions that start by then count too.
 - **Records** name people by account id, as in `placed_by` and `lifted_by`.
 - **Lists** reply with up to 100 `items`, or `limit`. If there's a `next`, pass it as `after`.
+- **Anything else in a query or a body is refused,** and so is a blank filter. A route that takes no body accepts `{}`.
 - **A refusal** is JSON with an `error`, and often a `code` or a `field`. To retry a write safely, send an `Idempotency-Key` header.
 
 ## What's proved, checked and tested
@@ -97,7 +98,7 @@ The proof stops at the SQL on one side and at the JSON on the other. That the qu
 
 The database doesn't know who is calling. That a defect, restriction, repair or lift names the caller is **checked on every call** by this server, in src/access.stet.
 
-**Only tested,** besides the above: who may call each route, that a lift leaves the other restrictions in force, that an unknown name in a trip's query is refused, and that no reply depends on someone else's token.
+**Only tested,** besides the above: who may call each route, that a lift leaves the other restrictions in force, that every route refuses what it doesn't read, and that no reply depends on someone else's token.
 - The server is compared with a stretch-by-stretch model, through placings, repairs, lifts, changes of normal speed, passing time and restarts.
 - Other tests race two lifts, a placing against its defect's repair, and writes against a dispatcher's reads. They also try crashes, a lost database, generated requests, and an upgrade from the first release's tables.
 - A script runs two real servers with 5,000 restrictions on one track.

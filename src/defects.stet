@@ -38,7 +38,10 @@ fn log_defect(inspector: Inspector, edit tx: Tx, track_id: Int, new: NewDefect) 
     """)))
 }
 
-data Filter is http.Query { track_id: Int? = none, repaired: Bool? = none }
+pub data Filter { track_id: Int? = none, repaired: Bool? = none }
+
+// A blank filter is refused, and not taken to mean every row.
+pub Filter is http.Query { null_is_none = false }
 
 fn list_defects(_: SignedIn<Text>, filter: Filter, paging: Paging) -> Page<Defect> {
   var rows = access.defects()

@@ -13,6 +13,7 @@ import ./accounts
 import ./database
 import ./defects
 import ./repairs
+import ./requests
 import ./restrictions
 import ./speeds
 import ./tracks
@@ -43,7 +44,7 @@ pub fn main() {
     fail config.invalid("ADMIN_TOKEN", "it's under 16 bytes, so it could be guessed")
   }
 
-  http_config = http.Config { max_body: 65_536, staff_role: Int(Role.admin) }
+  http_config = http.Config { max_body: requests.max_body, staff_role: Int(Role.admin) }
 
   // Check the settings first, since a migration can't be undone.
   http_config.validate(host)
@@ -64,6 +65,7 @@ pub fn main() {
         request => access.sign_in(request, admin_token),
         http.json_errors,
         add_routes,
+        order: requests.Strict {},
       )
     }
   })

@@ -107,7 +107,10 @@ fn lift(supervisor: Supervisor, edit tx: Tx, id: Int) -> Restriction {
   )
 }
 
-data Filter is http.Query { track_id: Int? = none, defect_id: Int? = none, lifted: Bool? = none }
+pub data Filter { track_id: Int? = none, defect_id: Int? = none, lifted: Bool? = none }
+
+// A blank filter is refused, and not taken to mean every row.
+pub Filter is http.Query { null_is_none = false }
 
 fn list_restrictions(_: SignedIn<Text>, filter: Filter, paging: Paging) -> Page<Restriction> {
   var rows = access.restrictions()

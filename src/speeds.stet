@@ -1,8 +1,6 @@
 // Tells a dispatcher the speed on each segment of a trip, and what's responsible for it.
 import error
-import format
 import json { Json }
-import url
 import server/db { Tx }
 import server/http { SignedIn }
 import server/row
@@ -19,23 +17,14 @@ pub fn add_routes(edit router: http.Router<Text>) {
 
 // A trip goes from one milepost to the other, up or down. By default it's the whole track. With
 // `until`, the restrictions that are due to start by then count too.
-data Trip { from_milepost: Milepost? = none, to_milepost: Milepost? = none, until: Moment? = none }
+pub data Trip {
+  from_milepost: Milepost? = none,
+  to_milepost: Milepost? = none,
+  until: Moment? = none,
+}
 
 // A blank `until` is refused, since ignoring it could hide a restriction.
-Trip is http.Query { null_is_none = false }
-
-const trip_names: List<Text> = format.names_of<Trip, http.InQuery>().map(name => copy name)
-
-// The library ignores a name that Trip doesn't have, so a misspelled `until` would hide one too.
-fn check_query_names(request: http.Request) {
-  (_, query) = request.target().cut('?')
-  for param in url.parse_query(query else "") {
-    if not trip_names.has(param.name) {
-      unknown = error.bad_request("isn't a known field", code: "unknown_name")
-      fail error.with_field(unknown, param.name)
-    }
-  }
-}
+pub Trip is http.Query { null_is_none = false }
 
 data Speeds is Json {
   track_id: Int,
@@ -61,7 +50,6 @@ fn show_speeds(_: SignedIn<Text>, request: http.Request, track_id: Int, trip: Tr
     }
   }
 
-  check_query_names(request)
   Survey { normal_mph, route, as_of, until, in_force } =
     db.snapshot(tx => survey(edit tx, track_id, trip))
 
