@@ -1,7 +1,9 @@
-import server/scenarios { anonymous }
+import tasks
+import server/scenarios { anonymous, wait }
 import server/two_worlds
 import ./scenes {
-  admin, hire, is_refused, post_defect, post_restriction, post_track, with_server, with_token,
+  admin, hire, is_refused, listed, post_defect, post_repair, post_restriction, post_track,
+  with_crew, with_server, with_token,
 }
 
 with scenarios
@@ -61,5 +63,24 @@ test "a token isn't kept to answer a retry" {
     retrying = admin().with_header("idempotency-key", "k")
     tokens = List.filled_by(2, _ => retrying.post("/accounts/2/token", "").text_at("token"))
     expect tokens[0] != tokens[1]
+  })
+}
+
+test "a lift that was still arriving when its token was revoked is refused" {
+  with_crew(crew => {
+    _ = post_defect(crew.inspector, 12)
+    _ = post_restriction(crew.inspector, 1, 11, 13, 10)
+    _ = post_repair(crew.inspector, 1)
+    (lifting, _) = tasks.all(
+      () => crew.supervisor.with_slow_body(1s).post("/restrictions/1/lift", "\{        }"),
+      () => {
+        wait(300ms)
+        expect admin().delete("/accounts/3/token").status() == 204
+        expect listed("/restrictions?lifted=true") == []
+      },
+    )
+
+    expect lifting.status() == 401
+    expect listed("/restrictions?lifted=true") == []
   })
 }
