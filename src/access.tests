@@ -1,7 +1,8 @@
+import tasks
 import server/access_test { Customer }
 import server/db
 import server/request_search
-import server/scenarios { anonymous }
+import server/scenarios { anonymous, wait }
 import server/test_db
 import ./samples { every_row, reads, writes }
 import ./scenes {
@@ -31,6 +32,51 @@ test "each write is for one role, and every role can read" {
     for path in reads {
       expect anonymous().get(path).status() == 401
       for role in Role.all { expect crew.member(role).get(path).status() == 200 }
+    }
+  })
+}
+
+fn records() -> List<List<Text?>> {
+  test_db.rows("""
+    select defect::text from defect union all select repair::text from repair
+      union all select restriction::text from restriction
+    order by 1
+    """)
+}
+
+// The admin is left out, since that token is a setting.
+test "nothing is saved with a token once the admin has been told that it has ended" {
+  set_time_limit(5m)
+  at = each(0..writes.size)
+  (role, method, path, body) = writes[at]
+  if role == :admin { return }
+
+  ending = each("DELETE", "POST")
+  head_start = 10ms * each(-3..=3)
+  with_crew(crew => {
+    for earlier in writes[..at] {
+      _ = crew.member(earlier.0).call(earlier.1, earlier.2, earlier.3)
+    }
+
+    account_id = if role == :inspector { 2 } else { 3 }
+    before = records()
+    (writing, at_ending) = tasks.all(
+      () => {
+        wait(30ms - head_start)
+        crew.member(role).call(method, path, body)
+      },
+      () => {
+        wait(30ms)
+        expect 200 <= admin().call(ending, "/accounts/{account_id}/token", "").status() <= 204
+        records()
+      },
+    )
+
+    expect records() == at_ending
+    if at_ending == before {
+      expect writing.status() == 401
+    } else {
+      expect writing.status() <= 201
     }
   })
 }
