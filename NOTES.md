@@ -16,6 +16,7 @@
 5. The record of who placed and who lifted a restriction is never lost or rewritten. It names the caller, and that account's name and role never change.
 6. Only inspectors record findings, only supervisors lift restrictions, and dispatchers change nothing.
 7. No part of a query or a body is ignored. A route reads it, or refuses the request.
+8. Once a token has been revoked or replaced, nothing is saved with it, even by a request that was already under way.
 
 ## Other rules
 - A defect has to be on its track, which includes both ends.

@@ -88,7 +88,7 @@ The proof stops at the SQL on one side and at the JSON on the other. That the qu
 - Working out the segments always ends, and never panics, though it can run out of memory (see below).
 - A trip's mileposts are accepted exactly when they differ and are both on the track.
 - A restriction passes its input check exactly when it has a length, lies on its track, reaches its defect and is below the normal speed. No route can place one unless that check has passed in the same transaction. That it saves the values that it checked is only tested.
-- A signed-in caller is admitted as an inspector or a supervisor exactly when they have that role, and under their own id. Finding the account for a token is only tested.
+- A signed-in caller is admitted as an inspector or a supervisor exactly when they have that role and their token passes a second check, in the write's own transaction. It's under their own id. Finding the account for a token, and that check's SQL, are only tested.
 
 **Checked by the database at run time,** whichever program writes, unless that program drops or disables the rules:
 - A lifted restriction's defect has a repair, and a repaired defect gets no new restriction.
@@ -100,7 +100,7 @@ The database doesn't know who is calling. That a defect, restriction, repair or 
 
 **Only tested,** besides the above: who may call each route, that a lift leaves the other restrictions in force, that every route refuses what it doesn't read, and that no reply depends on someone else's token.
 - The server is compared with a stretch-by-stretch model, through placings, repairs, lifts, changes of normal speed, passing time and restarts.
-- Other tests race two lifts, a placing against its defect's repair, and writes against a dispatcher's reads. They also try crashes, a lost database, generated requests, and an upgrade from the first release's tables.
+- Other tests race two lifts, a placing against its defect's repair, each record's write against the end of its token, and writes against a dispatcher's reads. They also try crashes, a lost database, generated requests, and an upgrade from the first release's tables.
 - A script runs two real servers with 5,000 restrictions on one track.
 
 The work for a trip grows with the square of the unlifted restrictions on it. With the longest descriptions, 5,000 took 0.3 s and 20,000 took 1.7 s. At 40,000 the request ran out of memory and got a 507, so such a trip has to be asked for in parts.

@@ -6,6 +6,7 @@ import json { Json }
 import keys
 import sql { Row }
 import server/auth
+import server/db { Tx }
 import server/http { SignedIn, Staff }
 import server/row_ids { Id }
 import server/tables
@@ -18,29 +19,38 @@ pub type Role = dispatcher | inspector | supervisor | admin
 pub Role is Json
 pub Role is Row
 
-pub type Admin = Staff<Text>
+// Whose token a request came with. The admin's is a setting, so it has no stored hash.
+pub type Bearer { account_id: Int, token_hash: [u8; 32]? }
+
+pub type Admin = Staff<Bearer>
 
 pub check Inspector { pub id: Int }
 
-pub Inspector is verbs.Caller<Text> {
+pub Inspector is verbs.Caller<Bearer> {
   checks = roles_other_than(:inspector)
-  fn admit(take by: SignedIn<Text>, _given: (), edit _tx: verbs.NoDatabase) -> Inspector {
-    claim succeeds == (by.role == Int(Role.inspector))
-    claim if succeeds { by.id.to_int() == some(result.id) }
+  fn admit(take by: SignedIn<Bearer>, _given: (), edit tx: Tx) -> Inspector {
+    claim succeeds == (by.role == Int(Role.inspector) and check_token(_, by.id) returned _)
+    claim if by.role == Int(Role.inspector) { check_token(_, by.id) called }
+    claim if succeeds { result.id == by.id.account_id }
 
-    Inspector { id: account_in_role(by, :inspector) }
+    check_role(by, :inspector)
+    check_token(edit tx, by.id)
+    Inspector { id: by.id.account_id }
   }
 }
 
 pub check Supervisor { pub id: Int }
 
-pub Supervisor is verbs.Caller<Text> {
+pub Supervisor is verbs.Caller<Bearer> {
   checks = roles_other_than(:supervisor)
-  fn admit(take by: SignedIn<Text>, _given: (), edit _tx: verbs.NoDatabase) -> Supervisor {
-    claim succeeds == (by.role == Int(Role.supervisor))
-    claim if succeeds { by.id.to_int() == some(result.id) }
+  fn admit(take by: SignedIn<Bearer>, _given: (), edit tx: Tx) -> Supervisor {
+    claim succeeds == (by.role == Int(Role.supervisor) and check_token(_, by.id) returned _)
+    claim if by.role == Int(Role.supervisor) { check_token(_, by.id) called }
+    claim if succeeds { result.id == by.id.account_id }
 
-    Supervisor { id: account_in_role(by, :supervisor) }
+    check_role(by, :supervisor)
+    check_token(edit tx, by.id)
+    Supervisor { id: by.id.account_id }
   }
 }
 
@@ -48,12 +58,23 @@ fn roles_other_than(allowed: Role) -> List<Str> {
   Role.all.filter(role => role != allowed).map(role => role.name)
 }
 
-// Returns the caller's account id, or refuses a caller who has any other role.
-fn account_in_role(caller: SignedIn<Text>, role: Role) -> Int {
+fn check_role(caller: SignedIn<Bearer>, role: Role) {
   claim succeeds == (caller.role == Int(role))
 
   if caller.role != Int(role) { fail error.forbidden("your role doesn't allow this") }
-  caller.id.to_int() else panic("sign_in names each caller by their account's id")
+}
+
+// Refuses a token that has ended since the request arrived. If it ends after this, the record's
+// foreign key to its author finds that row changed, and the transaction is run again. Don't lock
+// the row here, or a flood of writes with a stolen token would hold off its revocation.
+fn check_token(edit tx: Tx, bearer: Bearer) {
+  account = tx.one<Int>("""
+    select id from {Accounts.rows()}
+    where id = {bearer.account_id} and token_hash = {bearer.token_hash}
+    """)
+  if account is none {
+    fail error.new(401, "that token has ended", code: "token_ended")
+  }
 }
 
 // A migration adds this account.
@@ -62,20 +83,26 @@ const admin_id = 1
 data TokenOwner is Row { id: Int, role: Role }
 
 // The admin's token is a setting. Every other is stored, as its hash.
-pub fn sign_in(request: http.SignInRequest, admin_token: keys.Key) -> auth.SignIn<Text> {
+pub fn sign_in(request: http.SignInRequest, admin_token: keys.Key) -> auth.SignIn<Bearer> {
   proof = auth.verify_key("ADMIN_TOKEN", request.bearer(), admin_token) catch e {
     return auth.key_unavailable(e)
   }
 
   if proof is not none {
-    return auth.by_proof_lookup(proof, _ => :found("{admin_id}", Int(Role.admin)))
+    admin = Bearer { account_id: admin_id, token_hash: none }
+    return auth.by_proof_lookup_with_id(proof, _ => :found(admin, Int(Role.admin)), Bearer.id)
   }
 
-  auth.by_hash(request.bearer(), hash => {
-    owner = Accounts.whole().find_by_token<TokenOwner>("token_hash", hash) else return :unknown
-    :found("{owner.id}", Int(owner.role))
-  })
+  auth.by_hash_with_id(request.bearer(), find_bearer, Bearer.id)
 }
+
+fn find_bearer(take hash: [u8; 32]) -> auth.LookupResult<Bearer> {
+  owner = Accounts.whole().find_by_token<TokenOwner>("token_hash", hash) else return :unknown
+  :found(Bearer { account_id: owner.id, token_hash: hash }, Int(owner.role))
+}
+
+// The library keeps a caller's idempotency keys under this, so they outlast a change of token.
+fn Bearer.id(self) -> Text { "{@account_id}" }
 
 // ## Accounts
 

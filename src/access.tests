@@ -6,8 +6,8 @@ import server/scenarios { anonymous, wait }
 import server/test_db
 import ./samples { every_row, reads, writes }
 import ./scenes {
-  admin, hire, post_defect, post_lift, post_repair, post_restriction, post_track, with_crew,
-  with_server,
+  Crew, admin, hire, is_refused, lock_until, post_defect, post_lift, post_repair, post_restriction,
+  post_track, with_crew, with_server,
 }
 
 with scenarios
@@ -44,6 +44,14 @@ fn records() -> List<List<Text?>> {
     """)
 }
 
+fn send_writes(crew: Crew, count: Size) {
+  for (role, method, path, body) in writes[..count] {
+    _ = crew.member(role).call(method, path, body)
+  }
+}
+
+fn token_path(role: Role) -> Text { "/accounts/{if role == :inspector { 2 } else { 3 }}/token" }
+
 // The admin is left out, since that token is a setting.
 test "nothing is saved with a token once the admin has been told that it has ended" {
   set_time_limit(5m)
@@ -54,11 +62,7 @@ test "nothing is saved with a token once the admin has been told that it has end
   ending = each("DELETE", "POST")
   head_start = 10ms * each(-3..=3)
   with_crew(crew => {
-    for earlier in writes[..at] {
-      _ = crew.member(earlier.0).call(earlier.1, earlier.2, earlier.3)
-    }
-
-    account_id = if role == :inspector { 2 } else { 3 }
+    send_writes(crew, at)
     before = records()
     (writing, at_ending) = tasks.all(
       () => {
@@ -67,7 +71,7 @@ test "nothing is saved with a token once the admin has been told that it has end
       },
       () => {
         wait(30ms)
-        expect 200 <= admin().call(ending, "/accounts/{account_id}/token", "").status() <= 204
+        expect 200 <= admin().call(ending, token_path(role), "").status() <= 204
         records()
       },
     )
@@ -78,6 +82,32 @@ test "nothing is saved with a token once the admin has been told that it has end
     } else {
       expect writing.status() <= 201
     }
+  })
+}
+
+test "a write that has passed its checks is refused if its token ends before it's saved" {
+  set_time_limit(120s)
+  at = each(0..writes.size)
+  (role, method, path, body) = writes[at]
+  if role == :admin { return }
+
+  with_crew(crew => {
+    send_writes(crew, at)
+    (before, release) = (records(), Clock.now() + 500ms)
+    (was_held, writing, is_ended_first) = tasks.all(
+      () => lock_until("lock table defect, restriction, repair in share mode", release),
+      () => {
+        wait(100ms)
+        crew.member(role).call(method, path, body)
+      },
+      () => {
+        wait(300ms)
+        admin().delete(token_path(role)).status() == 204 and Clock.now() < release
+      },
+    )
+
+    expect was_held and is_ended_first
+    expect is_refused(writing, 401, "token_ended") and records() == before
   })
 }
 

@@ -7,10 +7,10 @@ import server/db { Page, Tx }
 import server/http { Created, SignedIn }
 import server/row
 import server/verbs { Verbs }
-import ./access { Account, Admin, Role }
+import ./access { Account, Admin, Bearer, Role }
 import ./values { Name, Paging }
 
-pub fn add_routes(edit router: http.Router<Text>) {
+pub fn add_routes(edit router: http.Router<Bearer>) {
   router.change("POST /accounts", add_account)
   router.read("GET /accounts", list_accounts)
   router.read("GET /accounts/:id", show_account)
@@ -33,11 +33,11 @@ fn add_account(admin: Admin, edit tx: Tx, new: NewAccount) -> Created<Account> {
     """)))
 }
 
-fn list_accounts(_: SignedIn<Text>, paging: Paging) -> Page<Account> {
+fn list_accounts(_: SignedIn<Bearer>, paging: Paging) -> Page<Account> {
   db.page<Account>(access.accounts(), "id", paging.page())
 }
 
-fn show_account(_: SignedIn<Text>, id: Int) -> Account {
+fn show_account(_: SignedIn<Bearer>, id: Int) -> Account {
   error.found(db.find<Account>(access.accounts(), id))
 }
 

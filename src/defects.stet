@@ -7,11 +7,11 @@ import server/http { Created, SignedIn }
 import server/row
 import server/row_ids { Id }
 import server/verbs { Verbs }
-import ./access { Defects, Inspector }
+import ./access { Bearer, Defects, Inspector }
 import ./tracks { Track }
 import ./values { Description, Milepost, Paging }
 
-pub fn add_routes(edit router: http.Router<Text>) {
+pub fn add_routes(edit router: http.Router<Bearer>) {
   router.change("POST /tracks/:track_id/defects", log_defect)
   router.read("GET /defects", list_defects)
   router.read("GET /defects/:id", show_defect)
@@ -43,7 +43,7 @@ pub data Filter { track_id: Int? = none, repaired: Bool? = none }
 // A blank filter is refused, and not taken to mean every row.
 pub Filter is http.Query { null_is_none = false }
 
-fn list_defects(_: SignedIn<Text>, filter: Filter, paging: Paging) -> Page<Defect> {
+fn list_defects(_: SignedIn<Bearer>, filter: Filter, paging: Paging) -> Page<Defect> {
   var rows = access.defects()
   if filter.track_id is some(id) { rows = rows.where("track_id = {id}") }
   if filter.repaired is some(repaired) {
@@ -55,6 +55,6 @@ fn list_defects(_: SignedIn<Text>, filter: Filter, paging: Paging) -> Page<Defec
   db.page<Defect>(rows, "id", paging.page())
 }
 
-fn show_defect(_: SignedIn<Text>, id: Int) -> Defect {
+fn show_defect(_: SignedIn<Bearer>, id: Int) -> Defect {
   error.found(db.find<Defect>(access.defects(), id))
 }

@@ -8,7 +8,7 @@ import system
 import server/config
 import server/db { Db, Tx }
 import server/http
-import ./access { Role }
+import ./access { Bearer, Role }
 import ./accounts
 import ./database
 import ./defects
@@ -24,7 +24,7 @@ claim before access.restrictions_to_place(_) inside db.change {
   restrictions.NewRestriction.check_protects returned _
 }
 
-fn add_routes(edit router: http.Router<Text>) {
+fn add_routes(edit router: http.Router<Bearer>) {
   accounts.add_routes(edit router)
   tracks.add_routes(edit router)
   defects.add_routes(edit router)

@@ -6,11 +6,11 @@ import server/db { Tx }
 import server/http { Created, SignedIn }
 import server/row_ids { Id }
 import server/verbs { Verbs }
-import ./access { Defects, Inspector }
+import ./access { Bearer, Defects, Inspector }
 import ./defects { Defect }
 import ./values { Description }
 
-pub fn add_routes(edit router: http.Router<Text>) {
+pub fn add_routes(edit router: http.Router<Bearer>) {
   router.change("POST /defects/:defect_id/repair", record_repair)
   router.read("GET /defects/:defect_id/repair", show_repair)
 }
@@ -45,6 +45,6 @@ fn record_repair(
   Created(recorded else fail error.conflict("its repair is on record", code: "already_repaired"))
 }
 
-fn show_repair(_: SignedIn<Text>, defect_id: Int) -> Repair {
+fn show_repair(_: SignedIn<Bearer>, defect_id: Int) -> Repair {
   error.found(db.find<Repair>(access.repairs(), defect_id))
 }

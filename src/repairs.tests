@@ -1,8 +1,8 @@
 import tasks
-import server/db
 import server/scenarios { wait }
-import server/test_db
-import ./scenes { hire, is_refused, listed, post_defect, post_repair, post_restriction, with_crew }
+import ./scenes {
+  hire, is_refused, listed, lock_until, post_defect, post_repair, post_restriction, with_crew,
+}
 
 with scenarios
 
@@ -46,21 +46,6 @@ test "a repaired defect takes no new restriction" {
   })
 }
 
-// Holds up Ida's writes after their checks, since a foreign key needs her account's row. Returns
-// whether one was waiting when it let go. A transaction can't sleep, so it keeps asking.
-fn hold_ida_until(release: Moment) -> Bool {
-  with db.Pool = db.new_pool(), db.Db = test_db.of_scene() {
-    db.transaction(tx => {
-      tx.execute(db.unchecked("select 1 from account where id = 2 for update"))
-      while Clock.now() < release { _ = tx.one<Int>("select 1") }
-      tx.one<Int>(db.unchecked("""
-        select 1 from pg_locks where not granted and pg_backend_pid() = any(pg_blocking_pids(pid))
-        """))
-        is not none
-    })
-  }
-}
-
 // If it were saved, a supervisor could lift it on the strength of a repair that came before it.
 test "a restriction that's overtaken by its defect's repair is refused" {
   with_crew(crew => {
@@ -68,7 +53,8 @@ test "a restriction that's overtaken by its defect's repair is refused" {
     _ = post_defect(crew.inspector, 12)
     release = Clock.now() + 500ms
     (was_held, placing, is_repair_first) = tasks.all(
-      () => hold_ida_until(release),
+      // This holds up Ida's write after its checks, since a foreign key needs her account's row.
+      () => lock_until("select 1 from account where id = 2 for update", release),
       () => {
         wait(100ms)
         post_restriction(crew.inspector, 1, 11, 13, 10)

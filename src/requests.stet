@@ -5,6 +5,7 @@ import format
 import json
 import url
 import server/http
+import ./access { Bearer }
 import ./defects
 import ./restrictions
 import ./speeds
@@ -12,8 +13,12 @@ import ./speeds
 // The library's usual order of steps, with those refusals just after the caller is known.
 pub data Strict {}
 
-pub Strict is http.Order<Text> {
-  fn answer(self, edit arrived: http.Arrived<Text>, steps: http.OrderSteps<Text>) -> http.Response {
+pub Strict is http.Order<Bearer> {
+  fn answer(
+    self,
+    edit arrived: http.Arrived<Bearer>,
+    steps: http.OrderSteps<Bearer>,
+  ) -> http.Response {
     arrived.require_path()
     route = arrived.require_route()
     arrived.require_caller()

@@ -6,13 +6,13 @@ import server/db { Page, Tx }
 import server/http { Created, SignedIn }
 import server/row
 import server/verbs { Verbs }
-import ./access { Inspector, Supervisor }
+import ./access { Bearer, Inspector, Supervisor }
 import ./defects { Defect }
 import ./repairs
 import ./tracks { Track }
 import ./values { Milepost, Mph, Paging }
 
-pub fn add_routes(edit router: http.Router<Text>) {
+pub fn add_routes(edit router: http.Router<Bearer>) {
   router.change("POST /defects/:defect_id/restrictions", place)
   router.change("POST /restrictions/:id/lift", lift)
   router.read("GET /restrictions", list_restrictions)
@@ -112,7 +112,7 @@ pub data Filter { track_id: Int? = none, defect_id: Int? = none, lifted: Bool? =
 // A blank filter is refused, and not taken to mean every row.
 pub Filter is http.Query { null_is_none = false }
 
-fn list_restrictions(_: SignedIn<Text>, filter: Filter, paging: Paging) -> Page<Restriction> {
+fn list_restrictions(_: SignedIn<Bearer>, filter: Filter, paging: Paging) -> Page<Restriction> {
   var rows = access.restrictions()
   if filter.track_id is some(id) { rows = rows.where("track_id = {id}") }
   if filter.defect_id is some(id) { rows = rows.where("defect_id = {id}") }
@@ -123,6 +123,6 @@ fn list_restrictions(_: SignedIn<Text>, filter: Filter, paging: Paging) -> Page<
   db.page<Restriction>(rows, "id", paging.page())
 }
 
-fn show_restriction(_: SignedIn<Text>, id: Int) -> Restriction {
+fn show_restriction(_: SignedIn<Bearer>, id: Int) -> Restriction {
   error.found(db.find<Restriction>(access.restrictions(), id))
 }

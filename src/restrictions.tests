@@ -1,8 +1,8 @@
 import tasks
 import server/scenarios { kill, start }
 import ./scenes {
-  hire, is_refused, listed, post_defect, post_lift, post_repair, post_restriction, post_track,
-  with_crew,
+  admin, hire, is_refused, listed, post_defect, post_lift, post_repair, post_restriction,
+  post_track, with_crew, with_token,
 }
 import ./values { Miles }
 
@@ -90,6 +90,17 @@ test "a retry doesn't place a restriction twice, even if a reply is lost" {
     _ = simulate(only: [:lost_reply], () => post_restriction(ida, 1, 11, 13, 10))
     expect post_restriction(ida, 1, 11, 13, 10).status() == 201
     expect listed("/restrictions").size == 1
+  })
+}
+
+test "a retry doesn't place a restriction twice, even with a new token" {
+  with_crew(crew => {
+    _ = post_defect(crew.inspector, 12)
+    first = post_restriction(crew.inspector.with_header("idempotency-key", "k"), 1, 11, 13, 10)
+    ida = with_token("Ida", admin().post("/accounts/2/token", "").text_at("token"))
+    expect post_restriction(ida.with_header("idempotency-key", "k"), 1, 11, 13, 10).body
+      == first.body
+    expect listed("/restrictions") == [1]
   })
 }
 

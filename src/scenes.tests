@@ -94,3 +94,18 @@ pub fn post_repair(by: TestClient, defect_id: Int) -> Reply {
 }
 
 pub fn post_lift(by: TestClient, id: Int) -> Reply { by.post("/restrictions/{id}/lift", "") }
+
+// Holds a lock in the database, and returns whether a request was waiting for it when it let go. A
+// transaction can't sleep, so it keeps asking.
+pub fn lock_until(lock: Sql, release: Moment) -> Bool {
+  with db.Pool = db.new_pool(), db.Db = test_db.of_scene() {
+    db.transaction(tx => {
+      tx.execute(db.unchecked(lock))
+      while Clock.now() < release { _ = tx.one<Int>("select 1") }
+      tx.one<Int>(db.unchecked("""
+        select 1 from pg_locks where not granted and pg_backend_pid() = any(pg_blocking_pids(pid))
+        """))
+        is not none
+    })
+  }
+}

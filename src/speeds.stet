@@ -5,13 +5,13 @@ import server/db { Tx }
 import server/http { SignedIn }
 import server/row
 import server/verbs { Verbs }
-import ./access
+import ./access { Bearer }
 import ./briefing { InForce, Route, SegmentView }
 import ./governing { Span }
 import ./tracks { Track }
 import ./values { Milepost, Mph }
 
-pub fn add_routes(edit router: http.Router<Text>) {
+pub fn add_routes(edit router: http.Router<Bearer>) {
   router.read("GET /tracks/:track_id/speeds", show_speeds)
 }
 
@@ -37,7 +37,7 @@ data Speeds is Json {
 // All that a trip's speeds depend on, as the database had it at one moment.
 data Survey { normal_mph: Mph, route: Route, as_of: Moment, until: Moment, in_force: List<InForce> }
 
-fn show_speeds(_: SignedIn<Text>, request: http.Request, track_id: Int, trip: Trip) -> Speeds {
+fn show_speeds(_: SignedIn<Bearer>, request: http.Request, track_id: Int, trip: Trip) -> Speeds {
   claim if succeeds {
     any survey(_, id, asked) returned seen {
       id == track_id

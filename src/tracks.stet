@@ -6,10 +6,10 @@ import server/db { Page, Tx }
 import server/http { Created, SignedIn }
 import server/row_ids { Id }
 import server/verbs { Verbs }
-import ./access { Admin, Tracks }
+import ./access { Admin, Bearer, Tracks }
 import ./values { Milepost, Name, NormalMph, Paging }
 
-pub fn add_routes(edit router: http.Router<Text>) {
+pub fn add_routes(edit router: http.Router<Bearer>) {
   router.change("POST /tracks", add_track)
   router.read("GET /tracks", list_tracks)
   router.read("GET /tracks/:id", show_track)
@@ -50,11 +50,11 @@ fn add_track(admin: Admin, edit tx: Tx, new: NewTrack) -> Created<Track> {
   Created(added else fail error.conflict("another track has that name", code: "name_taken"))
 }
 
-fn list_tracks(_: SignedIn<Text>, paging: Paging) -> Page<Track> {
+fn list_tracks(_: SignedIn<Bearer>, paging: Paging) -> Page<Track> {
   db.page<Track>(access.tracks(), "id", paging.page())
 }
 
-fn show_track(_: SignedIn<Text>, id: Int) -> Track {
+fn show_track(_: SignedIn<Bearer>, id: Int) -> Track {
   error.found(db.find<Track>(access.tracks(), id))
 }
 
