@@ -54,3 +54,10 @@ test "the admin can change a track's normal speed, but not its extent" {
     expect admin().patch("/tracks/3", `{"normal_mph":40}`).status() == 404
   })
 }
+
+test "a NUL in a name is refused as that field's fault" {
+  with_server(() => {
+    reply = post_track("Ma\u{0}in")
+    expect reply.status() == 400 and reply.text_at("field") == "name"
+  })
+}
