@@ -16,10 +16,13 @@ pub fn check_range(from: Milepost, to: Milepost) {
 pub type Mph = Int where 0 <= it <= 500
 pub type NormalMph = Mph where it >= 1
 
-pub type Name = Text
+// Postgres can't store a NUL.
+type StorableText = Text where not it.has('\u{0}'), "can't contain a NUL character"
+
+pub type Name = StorableText
   where not it.is_blank() and it.char_count() <= 100, "must have 1 to 100 characters"
 
-pub type Description = Text
+pub type Description = StorableText
   where not it.is_blank() and it.char_count() <= 1_000, "must have 1 to 1,000 characters"
 
 // A list's `after` and `limit`, from the query string.
