@@ -26,4 +26,5 @@
 - Speeds are never given for the past. An `until` that has passed counts as now, and the reply's `as_of` and `until` say which times were used.
 - If a track's normal speed is lowered to a restriction's or below, the normal speed governs, and that restriction isn't named. It governs again if the normal speed is raised.
 - Track names are unique. A track's name and extent, and an account's name and role, never change. Someone with a new role or a misspelled name gets a new account.
+- Ids rise, but may skip numbers, so a gap doesn't mean that a record was lost.
 - A name has 1 to 100 characters, and a description 1 to 1,000. Neither can be blank or contain a NUL.

@@ -163,23 +163,29 @@ test "a dispatcher never sees a gap while restrictions come and go at once" {
   with_crew(crew => {
     slow(crew, 0, 100, 40)
     slow(crew, 0, 50, 10)
-    (_, _, seen) = simulate(
+    (_, placing, seen) = simulate(
       only: [],
       () => tasks.all(
         () => clear(crew, 2),
-        () => slow(crew, 50, 100, 20),
+        () => {
+          defect_id = post_defect(crew.inspector, 50).int_at("id")
+          post_restriction(crew.inspector, defect_id, 50, 100, 20)
+        },
         () => List.filled_by(4, _ => profile(crew)),
       ),
     )
 
-    possible = [
+    // A transaction that's run again skips an id, so this may not be 3.
+    expect placing.status() == 201
+    id = placing.int_at("id")
+    possible: List<Text> = [
       "0-50 at 10 #2, 50-100 at 40 #1",
-      "0-50 at 10 #2, 50-100 at 20 #3",
+      "0-50 at 10 #2, 50-100 at 20 #{id}",
       "0-100 at 40 #1",
-      "0-50 at 40 #1, 50-100 at 20 #3",
+      "0-50 at 40 #1, 50-100 at 20 #{id}",
     ]
     for speeds in seen { expect possible.has(speeds) }
-    expect profile(crew) == "0-50 at 40 #1, 50-100 at 20 #3"
+    expect profile(crew) == "0-50 at 40 #1, 50-100 at 20 #{id}"
   })
 }
 
