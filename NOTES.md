@@ -1,8 +1,14 @@
 # Notes
 
 ## Open questions about the spec
-- **Who records a repair?** The spec doesn't say. Only inspectors do, so that it takes two people to bring the speed back up: one to record the repair, and a supervisor to lift the restriction.
-- **Who adds tracks and accounts?** The spec doesn't say. An admin does, who can't record findings or lift restrictions.
+- **Who records a repair?** The spec doesn't say. Only inspectors do, so that it takes two accounts to bring the speed back up: one to record the repair, and a supervisor's to lift the restriction.
+- **Who adds tracks and accounts?** The spec doesn't say. An admin does, whose own token can't record findings or lift restrictions.
+- **Is the admin trusted with everything?** Today, yes. They see each token that they issue, so alone they can record a repair and a lift in other people's names. They can also raise a normal speed. The database keeps no history of tokens or normal speeds. The alternative is to keep one, and to have people sign in through the railroad's own accounts.
+- **How far ahead may a restriction start?** There's no limit, so with 2072 typed for 2027 it's accepted, and slows no train. A start after the year 9999 in UTC is shown as `+010000-…`, which isn't RFC 3339. A limit, such as a year, would refuse both.
+- **Should a restriction at or above the normal speed be refused?** It is, as a likely typing mistake. So while the normal speed is lowered to 25, an inspector can't place the 30 that a defect will need once it's back at 60.
+- **Are "Main", "main" and "Main " different tracks?** Yes, since names are compared exactly, and no track can be removed. A dispatcher who picks the wrong twin sees none of the other's restrictions. The alternative is to ignore case and spaces.
+- **Can one trip have tens of thousands of unlifted restrictions?** It's assumed not. Such a request may fail, and has to be made in parts (see README.md).
+- **Should /healthz fail while the database is down?** It answers 200, and the other routes answer 503. Otherwise a load balancer would drop every copy at once.
 - **Which restriction is responsible when two have the same speed?** Segments break only where the limit changes, so one segment can have several causes, end to end. Where equal restrictions overlap, the one that was placed first, which has the lower id, is named.
 - **Can a repaired defect get a new restriction?** No, since the old repair would let it be lifted at once. The inspector logs a new defect. If the two are sent at once, the restriction is saved before the repair, or refused.
 - **How is a mistaken restriction withdrawn?** The spec allows no lift without a repair, so an inspector records a repair that says what happened. That goes for a restriction that hasn't started yet, too.
@@ -15,7 +21,7 @@
 4. No restriction is lifted until its defect has a recorded repair, and lifting one leaves every other in force.
 5. The record of who placed and who lifted a restriction is never lost or rewritten. It names the caller, and that account's name and role never change.
 6. Only inspectors record findings, only supervisors lift restrictions, and dispatchers change nothing.
-7. No part of a query or a body is ignored. A route reads it, or refuses the request.
+7. No part of a query or a body is ignored. A route reads it, or refuses the request. Only /healthz is exempt.
 8. Once a token has been revoked or replaced, nothing is saved with it, even by a request that was already under way.
 
 ## Other rules

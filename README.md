@@ -64,7 +64,7 @@ Send `Authorization: Bearer TOKEN`. Every role can read, and each write is for o
 | `GET /tracks`, `/tracks/:id`, `/accounts`, `/accounts/:id` | |
 | `GET /defects`, `/defects/:id`, `/defects/:id/repair` | For the list, `track_id` and `repaired=true` or `false` |
 | `GET /restrictions`, `/restrictions/:id` | For the list, `track_id`, `defect_id` and `lifted=true` or `false` |
-| `GET /healthz` | It needs no token |
+| `GET /healthz` | It needs no token, ignores its query, and doesn't check the database |
 
 - **Mileposts** are in miles, from 0 to 99999.999, with at most three decimal places. **Speeds** are whole mph up to 500, and a restriction of 0 stops trains.
 - **A range** is the ground between its two mileposts. So 10–15 and 15–20 meet without overlapping, and a trip that ends at 10 enters neither. A trip may run down the mileposts, and its segments come in the order that the train meets them.
@@ -80,9 +80,9 @@ Send `Authorization: Bearer TOKEN`. Every role can read, and each write is for o
 - The segments run from the trip's start to its end, in the direction of travel, and neighbors never have the same speed.
 - A slower segment's causes cover it end to end, in that direction too. Each names a restriction of exactly that speed on all of that ground, with its defect's id, milepost and description. So normal speed applies wherever none is lower.
 - Where equal restrictions overlap, the one that was placed first (the lowest id) is named.
-- The restrictions were looked up for that track and that ground, up to the later of `until` and the database's time.
+- The restrictions were looked up for that track and that ground, up to the later of `until` and the reply's `as_of`.
 
-The proof stops at the SQL on one side and at the JSON on the other. That the query finds just the restrictions in force, each with its own defect, is only tested. So are reading the request, writing the JSON, and that a valid request gets an answer at all.
+The proof stops at the SQL on one side and at the JSON on the other. That the query finds just the restrictions in force, each with its own defect, is only tested. So are reading the request, writing the JSON, that `as_of` is the present, and that a valid request gets an answer at all.
 
 **Also proved:**
 - Working out the segments always ends, and never panics, though it can run out of memory (see below).
@@ -98,9 +98,9 @@ The proof stops at the SQL on one side and at the JSON on the other. That the qu
 
 The database doesn't know who is calling. That a defect, restriction, repair or lift names the caller is **checked on every call** by this server, in src/access.stet.
 
-**Only tested,** besides the above: who may call each route, that a lift leaves the other restrictions in force, that every route refuses what it doesn't read, and that no reply depends on someone else's token.
+**Only tested,** besides the above: who may call each route, that a lift leaves the other restrictions in force, that every route refuses what it doesn't read, that text is saved exactly as it was sent, and that no reply depends on someone else's token.
 - The server is compared with a stretch-by-stretch model, through placings, repairs, lifts, changes of normal speed, passing time and restarts.
 - Other tests race two lifts, a placing against its defect's repair, each record's write against the end of its token, and writes against a dispatcher's reads. They also try crashes, a lost database, generated requests, and an upgrade from the first release's tables.
 - A script runs two real servers with 5,000 restrictions on one track.
 
-The work for a trip grows with the square of the unlifted restrictions on it. With the longest descriptions, 5,000 took 0.3 s and 20,000 took 1.7 s. At 40,000 the request ran out of memory and got a 507, so such a trip has to be asked for in parts.
+The work for a trip grows with the square of the unlifted restrictions on it. With the longest descriptions, 10,000 took about a second. From about 20,000 the request can run out of memory and get a 507. With short descriptions, 40,000 took 8 s, and 100,000 got a 504 after 30 s. Such a trip has to be asked for in parts. Other requests were still answered within 0.1 s.
