@@ -103,4 +103,4 @@ The database doesn't know who is calling. That a defect, restriction, repair or 
 - Other tests race two lifts, a placing against its defect's repair, each record's write against the end of its token, and writes against a dispatcher's reads. They also try crashes, a lost database, generated requests, and an upgrade from the first release's tables.
 - A script runs two real servers with 5,000 restrictions on one track.
 
-The work for a trip grows with the square of the unlifted restrictions on it. With the longest descriptions, 10,000 took about a second. From about 20,000 the request can run out of memory and get a 507. With short descriptions, 40,000 took 8 s, and 100,000 got a 504 after 30 s. Such a trip has to be asked for in parts. Other requests were still answered within 0.1 s.
+The work for a trip grows with the square of the unlifted restrictions on it. With the longest descriptions, 10,000 took about a second, and 20,000 nested ones ran out of memory and got a 507. With short descriptions, 40,000 took 8 s, and 100,000 got a 504 after 30 s. Such a trip has to be asked for in parts. Other requests were still answered within 0.1 s.
