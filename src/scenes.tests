@@ -37,6 +37,10 @@ pub fn post_track(name: Str, from: Miles = 0, to: Miles = 100, mph: Int = 60) ->
   admin().post("/tracks", range(from, to).put("name", name).put("normal_mph", mph).finish())
 }
 
+pub fn patch_normal(mph: Int, track_id: Int = 1) -> Reply {
+  admin().patch("/tracks/{track_id}", json.object().put("normal_mph", mph).finish())
+}
+
 pub fn hire(name: Str, role: Role) -> TestClient {
   body = json.object().put("name", name).put("role", role).finish()
   id = admin().post("/accounts", body).int_at("id")
@@ -54,15 +58,29 @@ pub fn Crew.member(self, role: Role) -> TestClient {
   }
 }
 
+pub fn hire_crew() -> Crew {
+  Crew {
+    inspector: hire("Ida", :inspector),
+    supervisor: hire("Sam", :supervisor),
+    dispatcher: hire("Dee", :dispatcher),
+  }
+}
+
 // Starts with track 1, which runs from milepost 0 to 100 at 60 mph, and accounts 2 to 4.
 pub fn with_crew(scene: fn(Crew)) {
   with_server(() => {
     _ = post_track("Main")
-    scene(Crew {
-      inspector: hire("Ida", :inspector),
-      supervisor: hire("Sam", :supervisor),
-      dispatcher: hire("Dee", :dispatcher),
-    })
+    scene(hire_crew())
+  })
+}
+
+// Here track 1 is "Main 1", from milepost 0 to 50 at 60 mph, and has defect 1 at milepost 30.
+pub fn with_defect(scene: fn(Crew)) {
+  with_server(() => {
+    _ = post_track("Main 1", 0, 50)
+    crew = hire_crew()
+    _ = post_defect(crew.inspector, 30)
+    scene(crew)
   })
 }
 

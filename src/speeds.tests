@@ -1,8 +1,8 @@
 import tasks
-import server/scenarios { move_clock, set_peer }
+import server/scenarios { kill, move_clock, set_peer, start }
 import ./scenes {
   Crew, admin, is_refused, post_defect, post_lift, post_repair, post_restriction, post_track,
-  with_crew,
+  patch_normal, with_crew, with_defect,
 }
 import ./values { Miles }
 
@@ -100,6 +100,23 @@ test "a normal speed that drops below a restriction governs, and the restriction
     expect profile(crew) == "0-100 at 30"
     _ = admin().patch("/tracks/1", `{"normal_mph":70}`)
     expect profile(crew) == "0-50 at 40 #1, 50-100 at 70"
+  })
+}
+
+test "a restriction that's placed under a lowered normal speed governs once that's raised" {
+  with_defect(crew => {
+    lowered = patch_normal(25)
+    kill()
+    start([])
+    expect post_restriction(crew.inspector, 1, 29, 31, 30).status() == 201
+    expect lowered.int_at("normal_mph") == 25 and lowered.int_at("highest_normal_mph") == 60
+
+    trip = "?from_milepost=28&to_milepost=32"
+    expect profile(crew, trip) == "28-32 at 25"
+    _ = patch_normal(60)
+    expect profile(crew, trip) == "28-29 at 60, 29-31 at 30 #1, 31-32 at 60"
+    reply = crew.dispatcher.get("/tracks/1/speeds{trip}")
+    expect reply.int_at("segments.1.causes.0.defect_id") == 1
   })
 }
 
