@@ -1,7 +1,9 @@
 // Compares the server with a model that's written from the spec, a stretch of track at a time.
 import json
 import server/scenarios { Reply, kill, move_clock, start }
-import ./scenes { Crew, admin, post_lift, post_repair, post_restriction, post_track, with_crew }
+import ./scenes {
+  Crew, patch_normal, post_lift, post_repair, post_restriction, post_track, with_crew,
+}
 import ./values { Miles }
 
 with scenarios
@@ -12,11 +14,14 @@ const mileposts: List<Miles> = [0, 0.5, 2.999, 3, 3.001, 9.75, 10, 100]
 
 type Post = Int where 0 <= it <= 7
 type Choice = Int where 0 <= it <= 2
+type LimitChoice = Int where 0 <= it <= 3
 type Pick = Int where 0 <= it <= 6
 
 // The trips are on track 1, so it's drawn more often.
 const track_ids: List<Int> = [1, 1, 2]
-const limits: List<Int> = [0, 10, 20]
+
+// A track takes the last of these only once its normal speed has been 70.
+const limits: List<Int> = [0, 10, 20, 60]
 const normal_speeds: List<Int> = [10, 20, 70]
 
 // With `shares_defect`, it's for a defect that it reaches, if there is one. Otherwise it's for a
@@ -25,7 +30,7 @@ data Order {
   track: Choice,
   from: Post,
   to: Post,
-  limit: Choice,
+  limit: LimitChoice,
   hours_ahead: Choice,
   shares_defect: Bool,
 } where from < to
@@ -54,6 +59,7 @@ data Model {
   defects: List<Defect> = [],
   placed: List<Placed> = [],
   normal_mph: Map<Int, Int> = Map.of_pairs([(1, 60), (2, 60)]),
+  highest_mph: Map<Int, Int> = Map.of_pairs([(1, 60), (2, 60)]),
   hour: Int = 9,
 }
 
@@ -104,7 +110,7 @@ fn Model.place(edit self, crew: Crew, order: Order) {
   (defect, mph, start_hour) = (@defects[defect_at], limits[order.limit], @hour + order.hours_ahead)
   (from, to) = (mileposts[order.from], mileposts[order.to])
   reply = post_restriction(crew.inspector, defect.id, from, to, mph, time_at(start_hour))
-  is_slower = mph < @normal_mph[defect.track_id]
+  is_slower = mph < @highest_mph[defect.track_id]
   expect reply.status() == if not is_slower { 400 } else if defect.is_repaired { 409 } else { 201 }
   if reply.status() == 201 {
     @placed.push(Placed { id: reply.int_at("id"), order, defect_at, start_hour })
@@ -128,6 +134,7 @@ fn Model.act(edit self, crew: Crew, action: Action) {
   match action {
     :place(order) => @place(crew, order)
     :repair(pick) => @repair(crew, pick % @defects.size)
+    :lift(_) | :repair_and_lift(_) if @placed.is_empty() => {}
     :lift(pick) => @lift(crew, pick % @placed.size)
     :repair_and_lift(pick) => {
       at = pick % @placed.size
@@ -136,9 +143,9 @@ fn Model.act(edit self, crew: Crew, action: Action) {
     }
     :set_normal(track, speed) => {
       (track_id, mph) = (track_ids[track], normal_speeds[speed])
-      body = json.object().put("normal_mph", mph).finish()
-      expect admin().patch("/tracks/{track_id}", body).status() == 200
+      expect patch_normal(mph, track_id).status() == 200
       @normal_mph[track_id] = mph
+      @highest_mph[track_id] = max(@highest_mph[track_id], mph)
     }
     :pass_hour => {
       move_clock(1h)

@@ -4,7 +4,7 @@ import ./scenes {
   Crew, admin, is_refused, post_defect, post_lift, post_repair, post_restriction, post_track,
   patch_normal, with_crew, with_defect,
 }
-import ./values { Miles }
+import ./values { Miles, NormalMph }
 
 with scenarios
 
@@ -117,6 +117,29 @@ test "a restriction that's placed under a lowered normal speed governs once that
     expect profile(crew, trip) == "28-29 at 60, 29-31 at 30 #1, 31-32 at 60"
     reply = crew.dispatcher.get("/tracks/1/speeds{trip}")
     expect reply.int_at("segments.1.causes.0.defect_id") == 1
+  })
+}
+
+type SpeedChanges = List<NormalMph> where it.size <= 4
+
+test "at no speed that a track has had is a train given more than an inspector asked for" (
+  first: NormalMph,
+  changes: SpeedChanges,
+  asked: Mph,
+) {
+  set_time_limit(120s)
+  with_crew(crew => {
+    _ = post_defect(crew.inspector, 12, post_track("Branch", mph: first).int_at("id"))
+    for mph in changes { _ = patch_normal(mph, 2) }
+    placing = post_restriction(crew.inspector, 1, 0, 100, asked)
+
+    history = changes + [first]
+    for mph in history {
+      _ = patch_normal(mph, 2)
+      expect crew.dispatcher.get("/tracks/2/speeds").int_at("segments.0.mph") == min(mph, asked)
+    }
+
+    expect is_refused(placing, 400, "not_slower") == history.all(mph => mph <= asked)
   })
 }
 
