@@ -5,7 +5,6 @@
 - **Who adds tracks and accounts?** The spec doesn't say. An admin does, whose own token can't record findings or lift restrictions.
 - **Is the admin trusted with everything?** Today, yes. They see each token that they issue, so alone they can record a repair and a lift in other people's names. They can also raise a normal speed. The database keeps no history of tokens or normal speeds. The alternative is to keep one, and to have people sign in through the railroad's own accounts.
 - **How far ahead may a restriction start?** There's no limit, so with 2072 typed for 2027 it's accepted, and slows no train. A start after the year 9999 in UTC is shown as `+010000-…`, which isn't RFC 3339. A limit, such as a year, would refuse both.
-- **Should a restriction at or above the normal speed be refused?** It is, as a likely typing mistake. So while the normal speed is lowered to 25, an inspector can't place the 30 that a defect will need once it's back at 60.
 - **Are "Main", "main" and "Main " different tracks?** Yes, since names are compared exactly, and no track can be removed. A dispatcher who picks the wrong twin sees none of the other's restrictions. The alternative is to ignore case and spaces.
 - **Can one trip have tens of thousands of unlifted restrictions?** It's assumed not. Such a request may fail, and has to be made in parts (see README.md).
 - **Should /healthz fail while the database is down?** It answers 200, and the other routes answer 503. Otherwise a load balancer would drop every copy at once.
@@ -15,7 +14,7 @@
 - **Can a trip cross tracks, or a track have several normal speeds?** No. A track has one normal speed, and a trip runs along one track, in either direction. A longer journey is one request for each track.
 
 ## Rules that must always hold
-1. A train is never given a speed above a restriction in force on that ground, or above the track's normal speed.
+1. A train is never given more than the present normal speed, or than any restriction in force on that ground, whatever the normal speed was when it was placed.
 2. A train is never slowed without a reason: each slow stretch names the restriction and the defect responsible, and normal speed returns where no restriction remains.
 3. A trip's segments cover all of it, in order, and break exactly where the limit changes.
 4. No restriction is lifted until its defect has a recorded repair, and lifting one leaves every other in force.
@@ -26,11 +25,12 @@
 
 ## Other rules
 - A defect has to be on its track, which includes both ends.
-- A restriction has to lie on its defect's track, reach the defect's milepost (either end will do), and be below the track's normal speed when it's placed.
+- A restriction has to lie on its defect's track, and reach the defect's milepost (either end will do).
 - A defect can have several restrictions, and each is lifted by itself. It has one repair, and recording that changes no speed.
 - A `starts_at` that has passed means at once, and is stored as null. A restriction never expires.
 - Speeds are never given for the past. An `until` that has passed counts as now, and the reply's `as_of` and `until` say which times were used.
-- If a track's normal speed is lowered to a restriction's or below, the normal speed governs, and that restriction isn't named. It governs again if the normal speed is raised.
+- A restriction governs, and is named, only while it's below the present normal speed.
+- For a track that was saved before `highest_normal_mph` was kept, that begins as its normal speed at the upgrade.
 - Track names are unique. A track's name and extent, and an account's name and role, never change. Someone with a new role or a misspelled name gets a new account.
 - Ids rise, but may skip numbers, so a gap doesn't mean that a record was lost.
 - A name has 1 to 100 characters, and a description 1 to 1,000. Neither can be blank or contain a NUL.

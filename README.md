@@ -69,6 +69,7 @@ Send `Authorization: Bearer TOKEN`. Every role can read, and each write is for o
 - **Mileposts** are in miles, from 0 to 99999.999, with at most three decimal places. **Speeds** are whole mph up to 500, and a restriction of 0 stops trains.
 - **A range** is the ground between its two mileposts. So 10–15 and 15–20 meet without overlapping, and a trip that ends at 10 enters neither. A trip may run down the mileposts, and its segments come in the order that the train meets them.
 - **A restriction** is in force at once, or from its `starts_at` (RFC 3339), until it's lifted. To plan a trip, give its arrival time as `until`, and restrictions that start by then count too.
+- **A track's record** shows `highest_normal_mph`, the highest normal speed that it has ever had. No caller can set it, and it never falls. A restriction at or above it is refused as `not_slower`. So one can be placed while the normal speed is lowered, and governs once that's raised above it.
 - **Records** name people by account id, as in `placed_by` and `lifted_by`.
 - **Lists** reply with up to 100 `items`, or `limit`. If there's a `next`, pass it as `after`.
 - **Anything else in a query or a body is refused,** and so is a blank filter. A route that takes no body accepts `{}`.
@@ -87,13 +88,14 @@ The proof stops at the SQL on one side and at the JSON on the other. That the qu
 **Also proved:**
 - Working out the segments always ends, and never panics, though it can run out of memory (see below).
 - A trip's mileposts are accepted exactly when they differ and are both on the track.
-- A restriction passes its input check exactly when it has a length, lies on its track, reaches its defect and is below the normal speed. No route can place one unless that check has passed in the same transaction. That it saves the values that it checked is only tested.
+- A restriction passes its input check exactly when it has a length, lies on its track, reaches its defect and is below the track's `highest_normal_mph`. No route can place one unless that check has passed in the same transaction. That it saves the values that it checked is only tested.
 - A signed-in caller is admitted as an inspector or a supervisor exactly when they have that role and their token passes a second check, in the write's own transaction. It's under their own id. Finding the account for a token, and that check's SQL, are only tested.
 
 **Checked by the database at run time,** whichever program writes, unless that program drops or disables the rules:
 - A lifted restriction's defect has a repair, and a repaired defect gets no new restriction.
 - No account, track, defect, repair or restriction is deleted or truncated.
 - No defect, repair or restriction is updated, apart from one lift of a restriction. An account's name and role never change, and nor do a track's name and extent.
+- A track's `highest_normal_mph` rises with its normal speed, and nothing else changes it.
 - A new defect, restriction or repair names an inspector, and a new lift names a supervisor.
 
 The database doesn't know who is calling. That a defect, restriction, repair or lift names the caller is **checked on every call** by this server, in src/access.stet.

@@ -175,5 +175,21 @@ pub Migrations is db.Schema {
             foreign key (lifted_by, lifted_as) references account (id, role) not valid
         """,
     ),
+    // The trigger works this column out, whatever a statement sets it to, so it's also right after
+    // a write by another program or an older copy of this one. The update fills it for old tracks.
+    db.step(
+      "add_highest_normal_mph",
+      """
+        alter table track add highest_normal_mph integer not null default 0;
+        create function keep_highest_normal_mph() returns trigger language plpgsql as $$
+          begin
+            new.highest_normal_mph := greatest(old.highest_normal_mph, new.normal_mph);
+            return new;
+          end $$;
+        create trigger keep_highest_normal_mph before insert or update on track
+          for each row execute function keep_highest_normal_mph();
+        update track set highest_normal_mph = normal_mph
+        """,
+    ),
   ]
 }

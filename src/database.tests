@@ -157,6 +157,21 @@ test "the database refuses to change which ground a track is" {
   })
 }
 
+test "the database keeps a track's highest normal speed, whatever a statement sets it to" {
+  with_records(() => {
+    writes: List<(Sql, Int, Int)> = [
+      ("update track set normal_mph = 70", 1, 70),
+      ("update track set normal_mph = 20, highest_normal_mph = 20", 1, 70),
+      ("update track set highest_normal_mph = 90", 1, 70),
+      ("insert into track values (2, 'Yard', 0, 9, 15, 90)", 2, 15),
+    ]
+    for (write, id, highest) in writes {
+      expect attempt(write) == "done"
+      expect admin().get("/tracks/{id}").int_at("highest_normal_mph") == highest
+    }
+  })
+}
+
 test "the database refuses to empty a table" {
   with_records(() => {
     wipes: List<Sql> = [

@@ -44,11 +44,12 @@ data NewRestriction is Json {
 }
 
 // Refuses a restriction that wouldn't slow trains at its defect, which is likely a typing mistake.
+// A lowered normal speed may be raised again, so this goes by the track's highest.
 fn NewRestriction.check_protects(self, defect: Defect, track: Track) {
   claim succeeds
     == (track.from_milepost <= @from_milepost < @to_milepost <= track.to_milepost
       and @from_milepost <= defect.milepost <= @to_milepost
-      and @mph < track.normal_mph)
+      and @mph < track.highest_normal_mph)
 
   values.check_range(@from_milepost, @to_milepost)
   track.check_has(@from_milepost)
@@ -57,8 +58,8 @@ fn NewRestriction.check_protects(self, defect: Defect, track: Track) {
     fail error.bad_request("the range must reach the defect's milepost", code: "misses_defect")
   }
 
-  if @mph >= track.normal_mph {
-    fail error.bad_request("mph must be below the track's normal speed", code: "not_slower")
+  if @mph >= track.highest_normal_mph {
+    fail error.bad_request("mph must be below the track's highest normal speed", code: "not_slower")
   }
 }
 

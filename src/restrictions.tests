@@ -1,8 +1,8 @@
 import tasks
 import server/scenarios { kill, start }
 import ./scenes {
-  admin, hire, is_refused, listed, post_defect, post_lift, post_repair, post_restriction,
-  post_track, with_crew, with_token,
+  admin, hire, is_refused, listed, patch_normal, post_defect, post_lift, post_repair,
+  post_restriction, post_track, with_crew, with_defect, with_token,
 }
 import ./values { Miles }
 
@@ -37,6 +37,19 @@ test "a restriction has to slow trains at its defect" {
 
     expect post_restriction(ida, 1, 10, 12, 39).status() == 201
     expect post_restriction(ida, 1, 12, 20, 0).status() == 201
+  })
+}
+
+test "a restriction has to be below the highest normal speed that its track has had" {
+  with_defect(crew => {
+    ida = crew.inspector
+    _ = patch_normal(25)
+    expect is_refused(post_restriction(ida, 1, 29, 31, 60), 400, "not_slower")
+    expect post_restriction(ida, 1, 29, 31, 59).status() == 201
+
+    _ = (patch_normal(79), patch_normal(40))
+    expect post_restriction(ida, 1, 29, 31, 78).status() == 201
+    expect is_refused(post_restriction(ida, 1, 29, 31, 79), 400, "not_slower")
   })
 }
 

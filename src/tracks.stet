@@ -22,6 +22,8 @@ pub data Track is Json, Row {
   from_milepost: Milepost,
   to_milepost: Milepost,
   normal_mph: NormalMph,
+  // The highest that `normal_mph` has ever been, which the database keeps.
+  highest_normal_mph: NormalMph,
 }
 
 // Refuses a milepost that isn't on the track. Both of its ends are.

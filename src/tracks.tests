@@ -1,5 +1,5 @@
 import server/scenarios { anonymous }
-import ./scenes { admin, hire, post_track, is_refused, with_server }
+import ./scenes { admin, hire, patch_normal, post_track, range, is_refused, with_server }
 
 with scenarios
 
@@ -8,7 +8,8 @@ test "the admin adds a track, under a name of its own" {
     added = post_track("Main", 0.5, 99_999.999, 79)
     expect added.status() == 201
     expect added.body
-      == `{"id":1,"name":"Main","from_milepost":0.500,"to_milepost":99999.999,"normal_mph":79}`
+      == `{"id":1,"name":"Main","from_milepost":0.500,"to_milepost":99999.999,"normal_mph":79,`
+        + `"highest_normal_mph":79}`
     expect is_refused(post_track("Main"), 409, "name_taken")
     expect anonymous().post("/tracks", `{}`).status() == 401
   })
@@ -52,6 +53,27 @@ test "the admin can change a track's normal speed, but not its extent" {
     expect admin().get("/tracks/2").int_at("normal_mph") == 60
     expect admin().patch("/tracks/1", `{"normal_mph":40,"to_milepost":5}`).status() == 400
     expect admin().patch("/tracks/3", `{"normal_mph":40}`).status() == 404
+  })
+}
+
+test "every record of a track shows its highest normal speed, which no caller can set" {
+  with_server(() => {
+    _ = (post_track("Main"), post_track("Branch"))
+    expect patch_normal(79).int_at("highest_normal_mph") == 79
+    lowered = patch_normal(40)
+    expect lowered.int_at("normal_mph") == 40 and lowered.int_at("highest_normal_mph") == 79
+
+    new = range(0, 9).put("name", "Yard").put("normal_mph", 40).put("highest_normal_mph", 90)
+    adding = admin().post("/tracks", new.finish())
+    changing = admin().patch("/tracks/1", `{"normal_mph":40,"highest_normal_mph":40}`)
+    for reply in [adding, changing] {
+      expect reply.status() == 400 and reply.text_at("field") == "highest_normal_mph"
+    }
+
+    expect admin().get("/tracks/1").body == lowered.body
+    page = admin().get("/tracks")
+    expect page.int_at("items.size") == 2 and page.json_at("items.0") == lowered.body
+    expect page.int_at("items.1.highest_normal_mph") == 60
   })
 }
 
