@@ -2,6 +2,7 @@
 // and a clock that starts on 2027-03-01 just after 09:00 UTC.
 import json
 import sql
+import time
 import server/db { Schema }
 import server/scenarios { Reply, TestClient, as_user }
 import server/test_db
@@ -93,6 +94,12 @@ pub fn post_defect(by: TestClient, milepost: Miles, track_id: Int = 1) -> Reply 
 pub fn listed(path: Str) -> List<Int> {
   page = admin().get(path)
   List.filled_by(page.int_at("items.size"), i => page.int_at("items.{i}.id"))
+}
+
+// A time that's this far ahead, as it's written in a zone that's so many hours east of UTC.
+pub fn from_now(ahead: Duration, zone: Int = 0) -> Text {
+  offset = "{if zone < 0 { "-" } else { "+" }}{zone.abs().zero_pad(2)}:00"
+  time.format(Clock.now() + ahead + 1h * zone).replace("Z", offset)
 }
 
 pub fn post_restriction(

@@ -1,8 +1,8 @@
 import tasks
 import server/scenarios { kill, move_clock, set_peer, start }
 import ./scenes {
-  Crew, admin, is_refused, post_defect, post_lift, post_repair, post_restriction, post_track,
-  patch_normal, with_crew, with_defect,
+  Crew, admin, from_now, is_refused, listed, post_defect, post_lift, post_repair, post_restriction,
+  post_track, patch_normal, with_crew, with_defect,
 }
 import ./values { Miles, NormalMph }
 
@@ -80,6 +80,27 @@ test "a scheduled restriction counts from its start, or for a trip that lasts un
     move_clock(3h)
     expect profile(crew) == "0-50 at 10 #1, 50-100 at 60"
     expect profile(crew, "?until=2027-03-01T10:00:00Z") == "0-50 at 10 #1, 50-100 at 60"
+  })
+}
+
+test "a restriction can be scheduled up to 90 days ahead, so a mistyped year is refused" {
+  with_defect(crew => {
+    ida = crew.inspector
+    too_late: List<Text> = [
+      "2072-01-07T08:00:00Z",
+      "9999-12-31T23:59:59-23:00",
+      from_now(2161h, -8),
+    ]
+    for starts_at in too_late {
+      expect is_refused(post_restriction(ida, 1, 29, 31, 10, starts_at), 400, "starts_too_late")
+    }
+
+    expect listed("/restrictions") == []
+
+    expect post_restriction(ida, 1, 29, 31, 10, from_now(2159h, 9)).status() == 201
+    trip = "?from_milepost=29&to_milepost=31"
+    expect profile(crew, trip) == "29-31 at 60"
+    expect profile(crew, "{trip}&until=2028-03-01T09:00:00Z") == "29-31 at 10 #1"
   })
 }
 
