@@ -191,5 +191,11 @@ pub Migrations is db.Schema {
         update track set highest_normal_mph = normal_mph
         """,
     ),
+    // A check constraint would also refuse to lift an older restriction that starts later.
+    db_rules.on_insert(
+      "restriction_starts_in_time",
+      "restriction",
+      "new.starts_at is null or new.starts_at <= new.placed_at + interval '2160 hours'",
+    ),
   ]
 }

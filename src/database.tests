@@ -57,6 +57,23 @@ test "the database refuses a new restriction for a repaired defect" {
   })
 }
 
+test "the database refuses a new restriction that starts over 90 days after it's placed" {
+  with_records(() => {
+    expect attempt("""
+      insert into restriction
+        (track_id, defect_id, from_milepost, to_milepost, mph, placed_by, starts_at)
+      values (1, 4, 11, 13, 10, 2, now() + interval '90 days 1 microsecond')
+      """)
+      .contains("restriction_starts_in_time")
+    expect attempt("""
+      insert into restriction
+        (track_id, defect_id, from_milepost, to_milepost, mph, placed_by, starts_at)
+      values (1, 4, 11, 13, 10, 2, now() + interval '90 days')
+      """)
+      == "done"
+  })
+}
+
 test "the database refuses a record whose author has the wrong role" {
   with_records(() => {
     writes: List<(Sql, Text)> = [

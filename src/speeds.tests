@@ -104,6 +104,26 @@ test "a restriction can be scheduled up to 90 days ahead, so a mistyped year is 
   })
 }
 
+// From before today to about a century ahead.
+type HoursPast90Days = Int where -3_000 <= it <= 900_000
+type Zone = Int where -23 <= it <= 23
+
+test "a restriction slows trains within 90 days, or its inspector is told that it's too late" (
+  late: HoursPast90Days,
+  zone: Zone,
+) {
+  set_time_limit(120s)
+  with_defect(crew => {
+    placing = post_restriction(crew.inspector, 1, 0, 50, 10, from_now(24h * 90 + 1h * late, zone))
+    if late > 0 {
+      expect is_refused(placing, 400, "starts_too_late") and listed("/restrictions") == []
+    } else {
+      move_clock(24h * 90)
+      expect placing.status() == 201 and profile(crew) == "0-50 at 10 #1"
+    }
+  })
+}
+
 test "a clock that's set back neither hides a restriction nor undoes a lift" {
   with_crew(crew => {
     slow(crew, 0, 50, 10)
