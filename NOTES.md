@@ -4,7 +4,6 @@
 - **Who records a repair?** The spec doesn't say. Only inspectors do, so that it takes two accounts to bring the speed back up: one to record the repair, and a supervisor's to lift the restriction.
 - **Who adds tracks and accounts?** The spec doesn't say. An admin does, whose own token can't record findings or lift restrictions.
 - **Is the admin trusted with everything?** Today, yes. They see each token that they issue, so alone they can record a repair and a lift in other people's names. They can also raise a normal speed. The database keeps no history of tokens or normal speeds. The alternative is to keep one, and to have people sign in through the railroad's own accounts.
-- **How far ahead may a restriction start?** There's no limit, so with 2072 typed for 2027 it's accepted, and slows no train. A start after the year 9999 in UTC is shown as `+010000-…`, which isn't RFC 3339. A limit, such as a year, would refuse both.
 - **Are "Main", "main" and "Main " different tracks?** Yes, since names are compared exactly, and no track can be removed. A dispatcher who picks the wrong twin sees none of the other's restrictions. The alternative is to ignore case and spaces.
 - **Can one trip have tens of thousands of unlifted restrictions?** It's assumed not. Such a request may fail, and has to be made in parts (see README.md).
 - **Should /healthz fail while the database is down?** It answers 200, and the other routes answer 503. Otherwise a load balancer would drop every copy at once.
@@ -22,12 +21,15 @@
 6. Only inspectors record findings, only supervisors lift restrictions, and dispatchers change nothing.
 7. No part of a query or a body is ignored. A route reads it, or refuses the request. Only /healthz is exempt.
 8. Once a token has been revoked or replaced, nothing is saved with it, even by a request that was already under way.
+9. No new restriction starts more than 90 days after it's placed.
 
 ## Other rules
 - A defect has to be on its track, which includes both ends.
 - A restriction has to lie on its defect's track, and reach the defect's milepost (either end will do).
 - A defect can have several restrictions, and each is lifted by itself. It has one repair, and recording that changes no speed.
 - A `starts_at` that has passed means at once, and is stored as null. A restriction never expires.
+- `starts_too_late` comes after a placing's other 400s, and before `already_repaired`.
+- A restriction that was saved before rule 9 keeps its start, however distant, and is lifted like any other. A start after the year 9999 in UTC is shown as `+010000-…`, which isn't RFC 3339.
 - Speeds are never given for the past. An `until` that has passed counts as now, and the reply's `as_of` and `until` say which times were used.
 - A restriction governs, and is named, only while it's below the present normal speed.
 - For a track that was saved before `highest_normal_mph` was kept, that begins as its normal speed at the upgrade.

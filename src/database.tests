@@ -3,8 +3,8 @@ import sql
 import server/scenarios
 import server/test_db
 import ./scenes {
-  admin, hire, post_defect, post_lift, post_repair, post_restriction, post_track, with_crew,
-  with_server_on,
+  admin, hire, hire_crew, post_defect, post_lift, post_repair, post_restriction, post_track,
+  with_crew, with_server_on,
 }
 
 with scenarios
@@ -223,5 +223,24 @@ test "a database from the first release is upgraded with its records" {
     expect admin().get("/restrictions/1").int_at("lifted_by") == 3
     expect admin().get("/tracks/1/speeds").int_at("segments.1.mph") == 30
     expect attempt("update account set name = 'Mal'").contains("account_is_the_same_person")
+  })
+}
+
+test "a database with a lowered speed and a distant start is upgraded, and still works" {
+  before_highest_speeds = Migrations.steps[..25]
+  records: List<Sql> = [
+    "insert into track values (default, 'Main 1', 0, 50, 60)",
+    "insert into account values (default, 'Ian', 'inspector')",
+    "insert into defect values (default, 1, 30, 'worn frog', 2)",
+    "insert into restriction values (default, 1, 1, 29, 31, 10, '2072-01-07T08:00:00Z', 2)",
+    "update track set normal_mph = 25 where id = 1",
+  ]
+  with_server_on(before_highest_speeds, records, () => {
+    crew = hire_crew()
+    expect admin().get("/tracks/1").int_at("highest_normal_mph") == 25
+
+    expect admin().get("/restrictions/1").text_at("starts_at") == "2072-01-07T08:00:00.000Z"
+    _ = post_repair(crew.inspector, 1)
+    expect post_lift(crew.supervisor, 1).status() == 200
   })
 }

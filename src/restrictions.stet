@@ -63,6 +63,15 @@ fn NewRestriction.check_protects(self, defect: Defect, track: Track) {
   }
 }
 
+const max_lead_time = 24h * 90
+
+// A more distant start is likely a mistyped year. The database refuses it too, but with a 500.
+fn check_start(starts_at: Moment, placed_at: Moment) {
+  if starts_at - placed_at > max_lead_time {
+    fail error.bad_request("starts_at must be within 90 days", code: "starts_too_late")
+  }
+}
+
 fn place(
   inspector: Inspector,
   edit tx: Tx,
@@ -72,6 +81,10 @@ fn place(
   defect = error.found(tx.find<Defect>(access.defects(), defect_id))
   track = row.required(tx.find<Track>(access.tracks(), defect.track_id))
   new.check_protects(defect, track)
+  if new.starts_at is some(starts_at) {
+    // now() is the same throughout a transaction, so this is what's saved as `placed_at`.
+    check_start(starts_at, row.required(tx.one<Moment>("select now()")))
+  }
 
   // Otherwise the old repair would let the new restriction be lifted with no work done.
   if repairs.is_repaired(edit tx, defect_id) {

@@ -1,7 +1,7 @@
 import tasks
 import server/scenarios { kill, start }
 import ./scenes {
-  admin, hire, is_refused, listed, patch_normal, post_defect, post_lift, post_repair,
+  admin, from_now, hire, is_refused, listed, patch_normal, post_defect, post_lift, post_repair,
   post_restriction, post_track, with_crew, with_defect, with_token,
 }
 import ./values { Miles }
@@ -70,17 +70,37 @@ test "a start time is kept only if it's still to come" {
 test "a start time at either end of the calendar leaves the list readable" {
   with_crew(crew => {
     _ = post_defect(crew.inspector, 12)
-    extremes = [
-      "0000-01-01T00:00:00+23:59",
-      "0000-01-01T00:00:00Z",
-      "9999-12-31T23:59:59Z",
-      "9999-12-31T23:59:59-23:59",
-    ]
-    for starts_at in extremes {
+    for starts_at in ["0000-01-01T00:00:00+23:59", "0000-01-01T00:00:00Z"] {
       expect post_restriction(crew.inspector, 1, 11, 13, 10, starts_at).status() == 201
     }
 
-    expect listed("/restrictions") == [1, 2, 3, 4]
+    for starts_at in ["9999-12-31T23:59:59Z", "9999-12-31T23:59:59-23:59"] {
+      placing = post_restriction(crew.inspector, 1, 11, 13, 10, starts_at)
+      expect is_refused(placing, 400, "starts_too_late")
+    }
+
+    expect listed("/restrictions") == [1, 2]
+  })
+}
+
+test "a start may be exactly 90 days after the placing, and no later" {
+  placed_at = Clock.now()
+  check_start(placed_at + 2160h, placed_at)
+  expect check_start(placed_at + 2160h + 1us, placed_at) fails error.Error { status: 400, .. }
+}
+
+test "a late start is refused after the other 400s, and before a repaired defect" {
+  with_defect(crew => {
+    (ida, late) = (crew.inspector, from_now(24h * 365))
+    expect post_restriction(ida, 1, 29, 31, -1, late).text_at("field") == "mph"
+    expect is_refused(post_restriction(ida, 1, 31, 29, 10, late), 400, "empty_range")
+    expect is_refused(post_restriction(ida, 1, 29, 51, 10, late), 400, "off_track")
+    expect is_refused(post_restriction(ida, 1, 28, 29, 10, late), 400, "misses_defect")
+    expect is_refused(post_restriction(ida, 1, 29, 31, 60, late), 400, "not_slower")
+
+    _ = post_repair(ida, 1)
+    expect is_refused(post_restriction(ida, 1, 29, 31, 10, late), 400, "starts_too_late")
+    expect is_refused(post_restriction(ida, 1, 29, 31, 10), 409, "already_repaired")
   })
 }
 

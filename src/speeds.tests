@@ -198,7 +198,7 @@ test "a trip has to be on its track" {
 
 test "an unknown name in a trip's query is refused, as one in a body is" {
   with_crew(crew => {
-    slow(crew, 0, 50, 10, "2030-01-01T00:00:00Z")
+    slow(crew, 0, 50, 10, "2027-05-01T00:00:00Z")
     mistakes = [
       ("untill=2031-01-01T00:00:00Z", "untill"),
       ("from=5&to=20", "from"),
@@ -222,7 +222,7 @@ test "an unknown name in a trip's query is refused, as one in a body is" {
 
 test "an `until` that's sent in a body is refused, and doesn't hide a restriction" {
   with_crew(crew => {
-    slow(crew, 0, 50, 10, "2030-01-01T00:00:00Z")
+    slow(crew, 0, 50, 10, "2027-05-01T00:00:00Z")
     reply = crew.dispatcher.call("GET", "/tracks/1/speeds", `{"until":"2031-01-01T00:00:00Z"}`)
     expect is_refused(reply, 400, "unknown_name") and reply.text_at("field") == "until"
   })
@@ -230,12 +230,12 @@ test "an `until` that's sent in a body is refused, and doesn't hide a restrictio
 
 test "a trip's query may escape its names and have empty parts, but not repeat a name" {
   with_crew(crew => {
-    slow(crew, 0, 50, 10, "2030-01-01T00:00:00Z")
+    slow(crew, 0, 50, 10, "2027-05-01T00:00:00Z")
     expect profile(crew, "?") == "0-100 at 60"
     expect profile(crew, "?&%75ntil=2031-01-01T00:00:00Z&&from_milepost=5&to_milepost=20&")
       == "5-20 at 10 #1"
 
-    twice = "/tracks/1/speeds?until=2031-01-01T00:00:00Z&until=2029-01-01T00:00:00Z"
+    twice = "/tracks/1/speeds?until=2031-01-01T00:00:00Z&until=2027-04-01T00:00:00Z"
     expect crew.dispatcher.get(twice).text_at("field") == "until"
   })
 }
