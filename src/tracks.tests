@@ -1,5 +1,6 @@
+import tasks
 import server/scenarios { anonymous }
-import ./scenes { admin, hire, patch_normal, post_track, range, is_refused, with_server }
+import ./scenes { admin, hire, listed, patch_normal, post_track, range, is_refused, with_server }
 
 with scenarios
 
@@ -12,6 +13,35 @@ test "the admin adds a track, under a name of its own" {
         + `"highest_normal_mph":79}`
     expect is_refused(post_track("Main"), 409, "name_taken")
     expect anonymous().post("/tracks", `{}`).status() == 401
+  })
+}
+
+test "a track can't be entered again with other capitals or spaces" {
+  with_server(() => {
+    _ = post_track("Main 1")
+    for name in ["main 1", "Main 1 ", "MAIN1", "Main\t1", "Main\u{a0}1", "Ma\r\nin 1"] {
+      expect is_refused(post_track(name), 409, "name_taken")
+    }
+
+    for name in ["Main-1", "Main 11", " Main 2", "Évry", "évry"] {
+      added = post_track(name)
+      expect added.status() == 201 and added.text_at("name") == name
+      expect admin().get("/tracks/{added.int_at("id")}").body == added.body
+    }
+
+    expect is_refused(post_track("main2"), 409, "name_taken")
+  })
+}
+
+test "of two matching names that are sent at once, exactly one is saved" {
+  set_time_limit(120s)
+  names = ["Yard Lead", each("yard lead", "Yard Lead")]
+  with_server(() => {
+    _ = post_track("Main 1")
+    replies = simulate(only: [], () => tasks.map_index(2, i => post_track(names[i])))
+    expect replies.count(reply => reply.status() == 201) == 1
+    expect replies.count(reply => is_refused(reply, 409, "name_taken")) == 1
+    expect listed("/tracks").size == 2
   })
 }
 
