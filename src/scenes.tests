@@ -38,6 +38,13 @@ pub fn post_track(name: Str, from: Miles = 0, to: Miles = 100, mph: Int = 60) ->
   admin().post("/tracks", range(from, to).put("name", name).put("normal_mph", mph).finish())
 }
 
+// README.md's rule for tracks' names.
+pub fn names_match(a: Str, b: Str) -> Bool { compared_part(a) == compared_part(b) }
+
+fn compared_part(name: Str) -> List<Char> {
+  name.lower_ascii().char_list().filter(c => c is not (' ' | '\t' | '\r' | '\n' | '\u{a0}'))
+}
+
 pub fn patch_normal(mph: Int, track_id: Int = 1) -> Reply {
   admin().patch("/tracks/{track_id}", json.object().put("normal_mph", mph).finish())
 }

@@ -1,6 +1,8 @@
 import tasks
 import server/scenarios { anonymous }
-import ./scenes { admin, hire, listed, patch_normal, post_track, range, is_refused, with_server }
+import ./scenes {
+  admin, hire, listed, names_match, patch_normal, post_track, range, is_refused, with_server,
+}
 
 with scenarios
 
@@ -31,6 +33,39 @@ test "a track can't be entered again with other capitals or spaces" {
 
     expect is_refused(post_track("main2"), 409, "name_taken")
   })
+}
+
+fn check_names(names: [Text]) {
+  with_server(() => {
+    for i, name in names {
+      reply = post_track(name)
+      if names[..i].any(earlier => names_match(earlier, name)) {
+        expect is_refused(reply, 409, "name_taken")
+      } else {
+        expect reply.status() == 201 and reply.text_at("name") == name
+      }
+    }
+  })
+}
+
+// There are few of these, so that names often match.
+const pieces: List<Text> = ["", "a", "A", " ", "\u{a0}\t", "\r\n", "é", "É"]
+
+type Piece = Int where 0 <= it <= 7
+type Spellings = List<(Piece, Piece, Piece)> where 2 <= it.size <= 12
+
+test "a new track is refused exactly when its name matches another's" (spellings: Spellings) {
+  set_time_limit(120s)
+  check_names(spellings.map(((a, b, c)) => "{pieces[a]}1{pieces[b]}{pieces[c]}"))
+}
+
+test "names match only by the case of A to Z, and by five kinds of space" {
+  set_time_limit(120s)
+  latin_1 = List.filled_by(255, i => Char(u8(i + 1)))
+
+  // Unicode would take these for letters from A to Z, or for spaces.
+  others = "\u{130}\u{131}\u{17f}\u{212a}\u{ff21}\u{2003}\u{200b}\u{202f}\u{feff}".char_list()
+  check_names((latin_1 + others).map(c => "1{c}2"))
 }
 
 test "of two matching names that are sent at once, exactly one is saved" {

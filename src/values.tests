@@ -1,6 +1,6 @@
 import json
 import server/scenarios { TestClient }
-import ./scenes { admin, post_defect, range, with_crew }
+import ./scenes { admin, names_match, post_defect, range, with_crew }
 
 with scenarios
 
@@ -18,7 +18,7 @@ fn check_every_text_field(text: Str) {
     ida = crew.inspector
     _ = post_defect(ida, 12)
     check_text(admin(), "/accounts", json.object().put("role", "inspector"), "name", text, 100)
-    if text != "Main" {  // That's taken.
+    if not names_match(text, "Main") {  // That's taken.
       check_text(admin(), "/tracks", range(0, 9).put("normal_mph", 30), "name", text, 100)
     }
 
