@@ -4,7 +4,6 @@
 - **Who records a repair?** The spec doesn't say. Only inspectors do, so that it takes two accounts to bring the speed back up: one to record the repair, and a supervisor's to lift the restriction.
 - **Who adds tracks and accounts?** The spec doesn't say. An admin does, whose own token can't record findings or lift restrictions.
 - **Is the admin trusted with everything?** Today, yes. They see each token that they issue, so alone they can record a repair and a lift in other people's names. They can also raise a normal speed. The database keeps no history of tokens or normal speeds. The alternative is to keep one, and to have people sign in through the railroad's own accounts.
-- **Are "Main", "main" and "Main " different tracks?** Yes, since names are compared exactly, and no track can be removed. A dispatcher who picks the wrong twin sees none of the other's restrictions. The alternative is to ignore case and spaces.
 - **Can one trip have tens of thousands of unlifted restrictions?** It's assumed not. Such a request may fail, and has to be made in parts (see README.md).
 - **Should /healthz fail while the database is down?** It answers 200, and the other routes answer 503. Otherwise a load balancer would drop every copy at once.
 - **Which restriction is responsible when two have the same speed?** Segments break only where the limit changes, so one segment can have several causes, end to end. Where equal restrictions overlap, the one that was placed first, which has the lower id, is named.
@@ -22,6 +21,7 @@
 7. No part of a query or a body is ignored. A route reads it, or refuses the request. Only /healthz is exempt.
 8. Once a token has been revoked or replaced, nothing is saved with it, even by a request that was already under way.
 9. No new restriction starts more than 90 days after it's placed.
+10. No new track's name matches another track's. README.md says which names match.
 
 ## Other rules
 - A defect has to be on its track, which includes both ends.
@@ -33,6 +33,7 @@
 - Speeds are never given for the past. An `until` that has passed counts as now, and the reply's `as_of` and `until` say which times were used.
 - A restriction governs, and is named, only while it's below the present normal speed.
 - For a track that was saved before `highest_normal_mph` was kept, that begins as its normal speed at the upgrade.
-- Track names are unique. A track's name and extent, and an account's name and role, never change. Someone with a new role or a misspelled name gets a new account.
+- Tracks with matching names that were saved before rule 10 stay separate tracks. A trip on one sees none of the other's restrictions.
+- A track's name and extent, and an account's name and role, never change. Someone with a new role or a misspelled name gets a new account.
 - Ids rise, but may skip numbers, so a gap doesn't mean that a record was lost.
 - A name has 1 to 100 characters, and a description 1 to 1,000. Neither can be blank or contain a NUL.

@@ -69,6 +69,7 @@ Send `Authorization: Bearer TOKEN`. Every role can read, and each write is for o
 - **Mileposts** are in miles, from 0 to 99999.999, with at most three decimal places. **Speeds** are whole mph up to 500, and a restriction of 0 stops trains.
 - **A range** is the ground between its two mileposts. So 10–15 and 15–20 meet without overlapping, and a trip that ends at 10 enters neither. A trip may run down the mileposts, and its segments come in the order that the train meets them.
 - **A restriction** is in force at once, or from its `starts_at` (RFC 3339), until it's lifted. A start that's more than 90 days (2,160 hours) after the placing gets 400 `starts_too_late`. To plan a trip, give its arrival time as `until`, however distant, and restrictions that start by then count too.
+- **A track's name** is saved and shown exactly as sent, but gets 409 `name_taken` if it matches another track's. Matching ignores the case of the letters A to Z, and leaves out every space, tab, carriage return, line feed and no-break space (U+00A0). All other characters are compared exactly. So "Main 1" matches "MAIN1" but not "Main-1", and "Évry" and "évry" are two tracks.
 - **A track's record** shows `highest_normal_mph`, the highest normal speed that it has ever had. No caller can set it, and it never falls. A restriction at or above it is refused as `not_slower`. So one can be placed while the normal speed is lowered, and governs once that's raised above it.
 - **Records** name people by account id, as in `placed_by` and `lifted_by`.
 - **Lists** reply with up to 100 `items`, or `limit`. If there's a `next`, pass it as `after`.
@@ -94,6 +95,7 @@ The proof stops at the SQL on one side and at the JSON on the other. That the qu
 **Checked by the database at run time,** whichever program writes, unless that program drops or disables the rules:
 - A lifted restriction's defect has a repair, and a repaired defect gets no new restriction.
 - A new restriction's `starts_at` is at most 2,160 hours after its `placed_at`.
+- A new track's name matches no other track's.
 - No account, track, defect, repair or restriction is deleted or truncated.
 - No defect, repair or restriction is updated, apart from one lift of a restriction. An account's name and role never change, and nor do a track's name and extent.
 - A track's `highest_normal_mph` rises with its normal speed, and nothing else changes it.

@@ -19,6 +19,13 @@ test "anyone who is signed in can look up who an account is" {
   })
 }
 
+test "accounts may have matching names" {
+  with_server(() => {
+    for name in ["Ida", "Ida", "i da"] { _ = hire(name, :inspector) }
+    expect listed("/accounts") == [1, 2, 3, 4]
+  })
+}
+
 test "a token ends when it's replaced or revoked" {
   with_server(() => {
     first = hire("Ida", :inspector)

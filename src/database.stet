@@ -197,5 +197,25 @@ pub Migrations is db.Schema {
       "restriction",
       "new.starts_at is null or new.starts_at <= new.placed_at + interval '2160 hours'",
     ),
+    // Two names match if they have the same key. `translate` drops the spaces, which have nothing
+    // to replace them, and unlike `lower` it doesn't depend on the database's locale. Of old tracks
+    // that already match, only the first is in the index, where it holds the name for them all.
+    db.step(
+      "add_track_name_key",
+      """
+        create function name_key(name text) returns text language sql immutable
+          return translate(
+            name,
+            'ABCDEFGHIJKLMNOPQRSTUVWXYZ' || ' ' || chr(9) || chr(10) || chr(13) || chr(160),
+            'abcdefghijklmnopqrstuvwxyz');
+        alter table track add is_old_twin boolean not null default true;
+        alter table track alter is_old_twin set default false;
+        create unique index track_by_name_key on track (name_key(name)) where not is_old_twin;
+        update track set is_old_twin = false
+          where id in (select min(id) from track group by name_key(name))
+        """,
+    ),
+    db_rules.on_insert("new_track_is_no_twin", "track", "not new.is_old_twin"),
+    db_rules.on_update("old_twins_are_fixed", "track", "new.is_old_twin = old.is_old_twin"),
   ]
 }

@@ -3,8 +3,8 @@ import sql
 import server/scenarios
 import server/test_db
 import ./scenes {
-  admin, hire, hire_crew, post_defect, post_lift, post_repair, post_restriction, post_track,
-  with_crew, with_server_on,
+  admin, hire, hire_crew, is_refused, listed, patch_normal, post_defect, post_lift, post_repair,
+  post_restriction, post_track, with_crew, with_server_on,
 }
 
 with scenarios
@@ -27,7 +27,11 @@ fn with_records(scene: fn()) {
 fn attempt(statement: Sql) -> Text {
   with db.Pool = db.new_pool(), db.Db = test_db.of_scene() {
     _ = db.execute(db.unchecked(statement)) catch e {
-      return if e.cause is :foreign_key(name) | :constraint(name) { name } else { "{e}" }
+      return if e.cause is :foreign_key(name) | :duplicate(name) | :constraint(name) {
+        name
+      } else {
+        "{e}"
+      }
     }
   }
 
@@ -189,6 +193,17 @@ test "the database keeps a track's highest normal speed, whatever a statement se
   })
 }
 
+test "the database refuses a track whose name matches another's" {
+  with_records(() => {
+    writes: List<(Sql, Text)> = [
+      ("insert into track values (2, 'MA IN', 0, 9, 15)", "track_by_name_key"),
+      ("insert into track values (2, 'MA IN', 0, 9, 15, 15, true)", "new_track_is_no_twin"),
+      ("update track set is_old_twin = true", "old_twins_are_fixed"),
+    ]
+    for (write, rule) in writes { expect attempt(write).contains(rule) }
+  })
+}
+
 test "the database refuses to empty a table" {
   with_records(() => {
     wipes: List<Sql> = [
@@ -226,10 +241,10 @@ test "a database from the first release is upgraded with its records" {
   })
 }
 
-test "a database with a lowered speed and a distant start is upgraded, and still works" {
+test "a database with twins, a lowered speed and a distant start is upgraded, and still works" {
   before_highest_speeds = Migrations.steps[..25]
   records: List<Sql> = [
-    "insert into track values (default, 'Main 1', 0, 50, 60)",
+    "insert into track values (default, 'Main 1', 0, 50, 60), (default, 'main 1', 0, 50, 60)",
     "insert into account values (default, 'Ian', 'inspector')",
     "insert into defect values (default, 1, 30, 'worn frog', 2)",
     "insert into restriction values (default, 1, 1, 29, 31, 10, '2072-01-07T08:00:00Z', 2)",
@@ -238,6 +253,19 @@ test "a database with a lowered speed and a distant start is upgraded, and still
   with_server_on(before_highest_speeds, records, () => {
     crew = hire_crew()
     expect admin().get("/tracks/1").int_at("highest_normal_mph") == 25
+    expect admin().get("/tracks/2").int_at("highest_normal_mph") == 60
+    for name in ["MAIN 1", "Main 1", "main 1"] {
+      expect is_refused(post_track(name), 409, "name_taken")
+    }
+
+    expect listed("/tracks") == [1, 2]
+    for id in [1, 2] {
+      expect patch_normal(40, id).status() == 200
+      expect crew.dispatcher.get("/tracks/{id}/speeds").int_at("segments.0.mph") == 40
+      defect_id = post_defect(crew.inspector, 5, id).int_at("id")
+      _ = post_restriction(crew.inspector, defect_id, 0, 10, 20)
+      expect crew.dispatcher.get("/tracks/{id}/speeds").int_at("segments.0.mph") == 20
+    }
 
     expect admin().get("/restrictions/1").text_at("starts_at") == "2072-01-07T08:00:00.000Z"
     _ = post_repair(crew.inspector, 1)

@@ -42,12 +42,13 @@ data NewTrack is Json {
   normal_mph: NormalMph,
 }
 
+// The database says which names match, by `name_key` in database.stet.
 fn add_track(admin: Admin, edit tx: Tx, new: NewTrack) -> Created<Track> {
   values.check_range(new.from_milepost, new.to_milepost)
   added = tx.execute_one<Track>("""
     insert into {access.tracks_to_manage(admin)} (name, from_milepost, to_milepost, normal_mph)
     values ({new.name}, {new.from_milepost}, {new.to_milepost}, {new.normal_mph})
-    on conflict (name) do nothing returning *
+    on conflict do nothing returning *
     """)
   Created(added else fail error.conflict("another track has that name", code: "name_taken"))
 }
