@@ -46,6 +46,8 @@ A segment looks like this. Its `causes` cover it end to end, and are empty at no
 ## Routes
 Send `Authorization: Bearer TOKEN`. Every role can read, and each write is for one role.
 
+**The admin is trusted with everyone's tokens.** They see each one that they issue, so alone they could record a repair and a lift in other people's names. The database keeps no history of tokens, and of a track's past normal speeds only the highest.
+
 | Write | Who | Body |
 |-|-|-|
 | `POST /accounts` | admin | `name`, `role` (`inspector`, `supervisor` or `dispatcher`) |
@@ -68,6 +70,7 @@ Send `Authorization: Bearer TOKEN`. Every role can read, and each write is for o
 
 - **Mileposts** are in miles, from 0 to 99999.999, with at most three decimal places. **Speeds** are whole mph up to 500, and a restriction of 0 stops trains.
 - **A range** is the ground between its two mileposts. So 10–15 and 15–20 meet without overlapping, and a trip that ends at 10 enters neither. A trip may run down the mileposts, and its segments come in the order that the train meets them.
+- **A trip** stays on one track, which has one normal speed. A longer journey is one request for each track.
 - **A restriction** is in force at once, or from its `starts_at` (RFC 3339), until it's lifted. A start that's more than 90 days (2,160 hours) after the placing gets 400 `starts_too_late`. To plan a trip, give its arrival time as `until`, however distant, and restrictions that start by then count too.
 - **A track's name** is saved and shown exactly as sent, but gets 409 `name_taken` if it matches another track's. Matching ignores the case of the letters A to Z, and leaves out every space, tab, carriage return, line feed and no-break space (U+00A0). All other characters are compared exactly. So "Main 1" matches "MAIN1" but not "Main-1", and "Évry" and "évry" are two tracks.
 - **A track's record** shows `highest_normal_mph`, the highest normal speed that it has ever had. No caller can set it, and it never falls. A restriction at or above it is refused as `not_slower`. So one can be placed while the normal speed is lowered, and governs once that's raised above it.
@@ -103,9 +106,10 @@ The proof stops at the SQL on one side and at the JSON on the other. That the qu
 
 The database doesn't know who is calling. That a defect, restriction, repair or lift names the caller is **checked on every call** by this server, in src/access.stet.
 
-**Only tested,** besides the above: who may call each route, that a lift leaves the other restrictions in force, that every route refuses what it doesn't read, that text is saved exactly as it was sent, and that no reply depends on someone else's token.
+**Only tested,** besides the above: who may call each route, that a lift leaves the other restrictions in force, that every route refuses what it doesn't read, that text is saved exactly as it was sent, that a start within 90 days and a name that matches no other are accepted, the order of refusals, and that no reply depends on someone else's token.
 - The server is compared with a stretch-by-stretch model, through placings, repairs, lifts, changes of normal speed, passing time and restarts.
-- Other tests race two lifts, a placing against its defect's repair, each record's write against the end of its token, and writes against a dispatcher's reads. They also try crashes, a lost database, generated requests, and an upgrade from the first release's tables.
+- Generated cases try histories of normal speeds, starts in any time zone, and spellings of tracks' names.
+- Other tests race two lifts, two matching names, a placing against its defect's repair, each record's write against the end of its token, and writes against a dispatcher's reads. They also try crashes, a lost database, generated requests, and upgrades from earlier releases' tables, including ones with matching names and a distant start.
 - A script runs two real servers with 5,000 restrictions on one track.
 
 The work for a trip grows with the square of the unlifted restrictions on it. With the longest descriptions, 10,000 took about a second, and 20,000 nested ones ran out of memory and got a 507. With short descriptions, 40,000 took 8 s, and 100,000 got a 504 after 30 s. Such a trip has to be asked for in parts. Other requests were still answered within 0.1 s.
