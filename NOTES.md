@@ -1,19 +1,21 @@
 # Notes
 
 ## Open questions about the spec
-- **Should a normal speed be raised above its highest while the track has unrepaired defects?** It can be. A restriction of 60 is refused on a track that has never been above 60, so if that's raised to 79, trains cross the defect at 79 until an inspector places one. The same goes for a track whose speed was lowered before the upgrade that added `highest_normal_mph`. The alternative is to refuse such a raise until those defects have been looked at.
+- **Should recording a slower temporary repair end a faster one that's holding?** It doesn't, since only an approval supersedes. If T holds at 25 and an inspector records U at 10, trains are given 25 until a supervisor approves U. To slow them at once, the inspector has to withdraw T or place a restriction.
 
 ## Rules that must always hold
-1. A train is never given more than the present normal speed, or than any restriction in force on that ground, whatever the normal speed was when it was placed.
+1. A train is never given more than the present normal speed, or than the limit of any restriction in force on that ground, whatever the normal speed was when it was placed. A restriction's limit is its `mph`, or while it's eased, the higher of that and the temporary repair's. Every rule about speeds, segments, causes and ties goes by that limit.
 2. A train is never slowed without a reason: each slow stretch names the restriction and the defect responsible, and normal speed returns where no restriction remains.
 3. A trip's segments cover all of it, in order, and break exactly where the limit changes.
-4. No restriction is lifted until its defect has a recorded repair, and lifting one leaves every other in force.
+4. No restriction is lifted until its defect has a recorded repair, and lifting one leaves every other in force. A temporary repair never counts as that repair.
 5. The record of who placed and who lifted a restriction is never lost or rewritten. It names the caller, and that account's name and role never change.
-6. Only inspectors record findings and repairs, only supervisors lift restrictions, only the admin keeps tracks and accounts, and dispatchers change nothing.
+6. Only inspectors record findings and repairs, and record or withdraw temporary repairs. Only supervisors lift restrictions and approve temporary repairs, only the admin keeps tracks and accounts, and dispatchers change nothing.
 7. No part of a query or a body is ignored. A route reads it, or refuses the request. Only /healthz is exempt.
 8. Once a token has been revoked or replaced, nothing is saved with it, even by a request that was already under way.
 9. No new restriction starts more than 90 days after it's placed.
 10. No new track's name matches another track's. README.md says which names match.
+11. A train is given more than the `mph` of a restriction in force only under a temporary repair of that defect, recorded after the restriction, approved by a supervisor, and holding through the trip's `until`. Even then it's never given more than that temporary repair's `mph`.
+12. A temporary repair, and who recorded, approved and withdrew it, is never lost or rewritten. One that's withdrawn or superseded never holds again.
 
 ## Other rules
 - A defect has to be on its track, which includes both ends.
@@ -25,7 +27,13 @@
 - `starts_too_late` comes after a placing's other 400s, and before `already_repaired`.
 - A restriction that was saved before rule 9 keeps its start, however distant, and is lifted like any other. A start after the year 9999 in UTC is shown as `+010000-…`, which isn't RFC 3339.
 - Speeds are never given for the past. An `until` that has passed counts as now, and the reply's `as_of` and `until` say which times were used.
-- A restriction governs, and is named, only while it's below the present normal speed.
+- A restriction governs, and is named, only while its limit is below the present normal speed.
+- Which restrictions a temporary repair can ease is settled as it's recorded, by which have been saved, and not by their times or ids. One that's still being saved isn't eased.
+- Of two temporary repairs, the one with the lower id was recorded earlier.
+- If a temporary repair and its defect's repair are sent at once, the temporary repair is saved before the repair, or refused.
+- A pending temporary repair can still be approved after its defect's repair.
+- Expiry goes by the database's clock, as a scheduled start does. If that's set back to before `expires_at`, the temporary repair is no longer expired.
+- A retry under an `Idempotency-Key` gets its first reply, so the `status` in it may be out of date.
 - For a track that was saved before `highest_normal_mph` was kept, that begins as its normal speed at the upgrade. A retry of a write from before then, under its `Idempotency-Key`, gets its first reply, which lacks that field.
 - Tracks with matching names that were saved before rule 10 stay separate tracks. A trip on one sees none of the other's restrictions.
 - A track's name and extent, and an account's name and role, never change. Someone with a new role or a misspelled name gets a new account.
