@@ -48,6 +48,8 @@ Send `Authorization: Bearer TOKEN`. Every role can read, and each write is for o
 
 **The admin is trusted with everyone's tokens.** They see each one that they issue, so alone they could record a repair and a lift in other people's names. The database keeps no history of tokens, and of a track's past normal speeds only the highest.
 
+**Admin: before you raise a normal speed above the track's `highest_normal_mph`, have its unrepaired defects inspected.** `GET /defects?track_id=…&repaired=false` lists them. The raise isn't refused, and until it's made, no restriction can be placed at or above that highest speed. So a defect that's safe at 60 and no faster has no restriction on a 60 mph track, and after a raise to 79, trains cross it at 79 until an inspector places one. Have them ready to do that as soon as you raise it.
+
 | Write | Who | Body |
 |-|-|-|
 | `POST /accounts` | admin | `name`, `role` (`inspector`, `supervisor` or `dispatcher`) |
