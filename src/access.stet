@@ -187,3 +187,21 @@ pub fn repairs() -> sql.Rows<Repairs> { Repairs.rows().read_only() }
 pub fn repairs_to_record(inspector: Inspector) -> sql.Writable<Repairs, sql.Everyone> {
   Repairs.rows().restrict_to("recorded_by = {inspector.id}")
 }
+
+// ## Temporary repairs
+
+pub type TemporaryRepairs {}
+TemporaryRepairs is tables.Shared { name = "temporary_repair" }
+
+pub TemporaryRepairs is row_ids.Table {
+  Key = Int
+  fn column() -> row_ids.Column { TemporaryRepairs.whole().ids_in("id") }
+}
+
+pub fn temporary_repairs() -> sql.Rows<TemporaryRepairs> { TemporaryRepairs.rows().read_only() }
+
+pub fn temporary_repairs_to_record(
+  inspector: Inspector,
+) -> sql.Writable<TemporaryRepairs, sql.Everyone> {
+  TemporaryRepairs.rows().restrict_to("recorded_by = {inspector.id}")
+}

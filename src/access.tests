@@ -7,7 +7,7 @@ import server/test_db
 import ./samples { every_row, reads, writes }
 import ./scenes {
   Crew, admin, hire, is_refused, lock_until, post_defect, post_lift, post_repair, post_restriction,
-  post_track, with_crew, with_server,
+  post_temporary, post_track, with_crew, with_server,
 }
 
 with scenarios
@@ -40,6 +40,7 @@ fn records() -> List<List<Text?>> {
   test_db.rows("""
     select defect::text from defect union all select repair::text from repair
       union all select restriction::text from restriction
+      union all select temporary_repair::text from temporary_repair
     order by 1
     """)
 }
@@ -95,7 +96,10 @@ test "a write that has passed its checks is refused if its token ends before it'
     send_writes(crew, at)
     (before, release) = (records(), Clock.now() + 500ms)
     (was_held, writing, is_ended_first) = tasks.all(
-      () => lock_until("lock table defect, restriction, repair in share mode", release),
+      () => lock_until(
+        "lock table defect, restriction, repair, temporary_repair in share mode",
+        release,
+      ),
       () => {
         wait(100ms)
         crew.member(role).call(method, path, body)
@@ -159,6 +163,7 @@ fn set_up_crew(name: Str) -> Customer {
   for step in 0..3 {
     defect_id = post_defect(inspector, 12, track_id).int_at("id")
     id = post_restriction(inspector, defect_id, 11, 13, 10).int_at("id")
+    _ = post_temporary(inspector, defect_id, 25)
     if step >= 1 { _ = post_repair(inspector, defect_id) }
     if step >= 2 { _ = post_lift(supervisor, id) }
   }

@@ -217,5 +217,36 @@ pub Migrations is db.Schema {
     ),
     db_rules.on_insert("new_track_is_no_twin", "track", "not new.is_old_twin"),
     db_rules.on_update("old_twins_are_fixed", "track", "new.is_old_twin = old.is_old_twin"),
+    // `restriction_ids` are the defect's restrictions that had been saved when this was recorded.
+    // Neither times nor ids could tell that later, since a restriction gets both before it's saved.
+    db.step(
+      "create_temporary_repair",
+      """
+        create table temporary_repair (
+          id bigserial primary key,
+          track_id bigint not null,
+          defect_id bigint not null,
+          restriction_ids bigint[] not null,
+          description text not null,
+          mph integer not null check (mph between 1 and 500),
+          expires_at timestamptz not null,
+          recorded_by bigint not null,
+          recorded_as text not null default 'inspector' check (recorded_as = 'inspector'),
+          recorded_at timestamptz not null default now(),
+          foreign key (track_id, defect_id) references defect (track_id, id),
+          constraint recorded_by_inspector
+            foreign key (recorded_by, recorded_as) references account (id, role),
+          constraint expires_in_time
+            check (recorded_at < expires_at and expires_at - recorded_at <= interval '720 hours'));
+        create index temporary_repair_by_track on temporary_repair (track_id, id);
+        create index temporary_repair_by_defect on temporary_repair (defect_id, id)
+        """,
+    ),
+    db_rules.on_delete("temporary_repair_is_kept", "temporary_repair", "false"),
+    db_rules.on_insert(
+      "temporary_repair_precedes_repair",
+      "temporary_repair",
+      "not exists (select 1 from repair where defect_id = new.defect_id)",
+    ),
   ]
 }

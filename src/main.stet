@@ -16,6 +16,7 @@ import ./repairs
 import ./requests
 import ./restrictions
 import ./speeds
+import ./temporary_repairs
 import ./tracks
 
 // No route, including one that's added later, can place a restriction without checking one in the
@@ -30,6 +31,7 @@ fn add_routes(edit router: http.Router<Bearer>) {
   defects.add_routes(edit router)
   restrictions.add_routes(edit router)
   repairs.add_routes(edit router)
+  temporary_repairs.add_routes(edit router)
   speeds.add_routes(edit router)
   router.health("/healthz", () => true)
 }

@@ -9,6 +9,7 @@ import ./access { Bearer }
 import ./defects
 import ./restrictions
 import ./speeds
+import ./temporary_repairs
 
 // The library's usual order of steps, with those refusals just after the caller is known.
 pub data Strict {}
@@ -40,6 +41,7 @@ const trip_names = names_in<speeds.Trip>()
 const paging_names: List<Text> = ["after", "limit"]
 const defect_names = names_in<defects.Filter>() + paging_names
 const restriction_names = names_in<restrictions.Filter>() + paging_names
+const temporary_repair_names = names_in<temporary_repairs.Filter>() + paging_names
 
 fn names_in<T: http.Query>() -> List<Text> {
   format.names_of<T, http.InQuery>().map(name => copy name)
@@ -49,6 +51,7 @@ table query_names(path: Str) -> [Text] {
   "/tracks/:track_id/speeds" => trip_names
   "/defects"                 => defect_names
   "/restrictions"            => restriction_names
+  "/temporary-repairs"       => temporary_repair_names
   "/accounts" or "/tracks"   => paging_names
   else                       => []
 }

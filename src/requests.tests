@@ -9,12 +9,13 @@ const params: List<(Text, Text, List<Text>)> = [
   ("from_milepost", "5", ["/tracks/1/speeds"]),
   ("to_milepost", "20", ["/tracks/1/speeds"]),
   ("until", "2031-01-01T00:00:00Z", ["/tracks/1/speeds"]),
-  ("track_id", "1", ["/defects", "/restrictions"]),
+  ("track_id", "1", ["/defects", "/restrictions", "/temporary-repairs"]),
   ("repaired", "true", ["/defects"]),
-  ("defect_id", "1", ["/restrictions"]),
+  ("defect_id", "1", ["/restrictions", "/temporary-repairs"]),
   ("lifted", "true", ["/restrictions"]),
-  ("limit", "1", ["/accounts", "/tracks", "/defects", "/restrictions"]),
-  ("after", "", ["/accounts", "/tracks", "/defects", "/restrictions"]),
+  ("status", "pending", ["/temporary-repairs"]),
+  ("limit", "1", ["/accounts", "/tracks", "/defects", "/restrictions", "/temporary-repairs"]),
+  ("after", "", ["/accounts", "/tracks", "/defects", "/restrictions", "/temporary-repairs"]),
   ("dry_run", "true", []),
 ]
 

@@ -44,7 +44,6 @@ data NewRestriction is Json {
 }
 
 // Refuses a restriction that wouldn't slow trains at its defect, which is likely a typing mistake.
-// A lowered normal speed may be raised again, so this goes by the track's highest.
 fn NewRestriction.check_protects(self, defect: Defect, track: Track) {
   claim succeeds
     == (track.from_milepost <= @from_milepost < @to_milepost <= track.to_milepost
@@ -58,9 +57,7 @@ fn NewRestriction.check_protects(self, defect: Defect, track: Track) {
     fail error.bad_request("the range must reach the defect's milepost", code: "misses_defect")
   }
 
-  if @mph >= track.highest_normal_mph {
-    fail error.bad_request("mph must be below the track's highest normal speed", code: "not_slower")
-  }
+  track.check_is_slower(@mph)
 }
 
 const max_lead_time = 24h * 90

@@ -13,6 +13,12 @@ pub const writes: List<(Role, Text, Text, Text)> = [
   (:admin, "PATCH", "/tracks/1", `{"normal_mph":50}`),
   (:inspector, "POST", "/tracks/1/defects", `{"milepost":5,"description":"cracked rail"}`),
   (:inspector, "POST", "/defects/1/restrictions", `{"from_milepost":4,"to_milepost":6,"mph":10}`),
+  (
+    :inspector,
+    "POST",
+    "/defects/1/temporary-repairs",
+    `{"description":"joint bars","mph":25,"expires_at":"2027-03-02T09:00:00Z"}`,
+  ),
   (:inspector, "POST", "/defects/1/repair", `{"description":"rail replaced"}`),
   (:supervisor, "POST", "/restrictions/1/lift", ""),
 ]
@@ -20,7 +26,8 @@ pub const writes: List<(Role, Text, Text, Text)> = [
 // These work after the writes.
 pub const reads: List<Text> = [
   "/accounts", "/accounts/1", "/tracks", "/tracks/1", "/tracks/1/speeds", "/defects", "/defects/1",
-  "/defects/1/repair", "/restrictions", "/restrictions/1",
+  "/defects/1/repair", "/restrictions", "/restrictions/1", "/temporary-repairs",
+  "/temporary-repairs/1",
 ]
 
 pub fn every_row() -> List<List<Text?>> {
@@ -28,6 +35,7 @@ pub fn every_row() -> List<List<Text?>> {
     select account::text from account union all select track::text from track
       union all select defect::text from defect union all select repair::text from repair
       union all select restriction::text from restriction
+      union all select temporary_repair::text from temporary_repair
     order by 1
     """)
 }

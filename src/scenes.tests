@@ -127,6 +127,16 @@ pub fn post_repair(by: TestClient, defect_id: Int) -> Reply {
 
 pub fn post_lift(by: TestClient, id: Int) -> Reply { by.post("/restrictions/{id}/lift", "") }
 
+// By default it expires in 24 hours.
+pub fn post_temporary(by: TestClient, defect_id: Int, mph: Int, expires_at: Str? = none) -> Reply {
+  tomorrow = from_now(24h)
+  body = json.object()
+    .put("description", "joint bars")
+    .put("mph", mph)
+    .put("expires_at", expires_at else tomorrow)
+  by.post("/defects/{defect_id}/temporary-repairs", body.finish())
+}
+
 // Holds a lock in the database, and returns whether a request was waiting for it when it let go. A
 // transaction can't sleep, so it keeps asking.
 pub fn lock_until(lock: Sql, release: Moment) -> Bool {

@@ -7,7 +7,7 @@ import server/http { Created, SignedIn }
 import server/row_ids { Id }
 import server/verbs { Verbs }
 import ./access { Admin, Bearer, Tracks }
-import ./values { Milepost, Name, NormalMph, Paging }
+import ./values { Milepost, Mph, Name, NormalMph, Paging }
 
 pub fn add_routes(edit router: http.Router<Bearer>) {
   router.change("POST /tracks", add_track)
@@ -32,6 +32,13 @@ pub fn Track.check_has(self, milepost: Milepost) {
 
   if milepost < @from_milepost or milepost > @to_milepost {
     fail error.bad_request("that milepost isn't on the track", code: "off_track")
+  }
+}
+
+// A lowered normal speed may be raised again, so this goes by the track's highest.
+pub fn Track.check_is_slower(self, mph: Mph) {
+  if mph >= @highest_normal_mph {
+    fail error.bad_request("mph must be below the track's highest normal speed", code: "not_slower")
   }
 }
 

@@ -1,6 +1,6 @@
 import json
 import server/scenarios { TestClient }
-import ./scenes { admin, names_match, post_defect, range, with_crew }
+import ./scenes { admin, from_now, names_match, post_defect, range, with_crew }
 
 with scenarios
 
@@ -30,6 +30,8 @@ fn check_every_text_field(text: Str) {
       text,
       1_000,
     )
+    temporary = json.object().put("mph", 10).put("expires_at", from_now(24h))
+    check_text(ida, "/defects/1/temporary-repairs", temporary, "description", text, 1_000)
     check_text(ida, "/defects/1/repair", json.object(), "description", text, 1_000)
   })
 }

@@ -1,0 +1,115 @@
+// A temporary repair, such as joint bars on a broken rail, lets trains move over a defect until it
+// expires. It isn't the defect's repair.
+import error
+import json { Json }
+import sql { Row }
+import server/db { Page, Tx }
+import server/http { Created, SignedIn }
+import server/row
+import server/row_ids { Id }
+import server/verbs { Verbs }
+import ./access { Bearer, Inspector, TemporaryRepairs }
+import ./defects { Defect }
+import ./repairs
+import ./tracks { Track }
+import ./values { Description, Mph, Paging }
+
+pub fn add_routes(edit router: http.Router<Bearer>) {
+  router.change("POST /defects/:defect_id/temporary-repairs", record)
+  router.read("GET /temporary-repairs", list_temporary_repairs)
+  router.read("GET /temporary-repairs/:id", show_temporary_repair)
+}
+
+pub type Status = expired | pending
+pub Status is Json
+pub Status is Row
+
+data TemporaryRepair is Row {
+  id: Id<TemporaryRepairs>,
+  defect_id: Int,
+  description: Text,
+  mph: Mph,
+  expires_at: Moment,
+  recorded_by: Int,
+  recorded_at: Moment,
+  status: Status,
+}
+
+TemporaryRepair is Json { writes_null = true }
+
+// A status is worked out each time that it's read, so nobody has to act for it to change.
+fn with_status(rows: sql.Rows<TemporaryRepairs>) -> sql.Rows<TemporaryRepair> {
+  """
+    select *,
+      case
+        when expires_at <= now() then 'expired'
+        else 'pending'
+      end as status
+    from {rows}
+    """
+}
+
+fn find(edit tx: Tx, id: Int) -> TemporaryRepair? {
+  tx.find<TemporaryRepair>(with_status(access.temporary_repairs()), id)
+}
+
+type MovingMph = Mph where it >= 1
+
+data NewTemporaryRepair is Json { description: Description, mph: MovingMph, expires_at: Moment }
+
+const max_lifetime = 24h * 30
+
+fn NewTemporaryRepair.check_limits(self, track: Track, now: Moment) {
+  claim succeeds == (@mph < track.highest_normal_mph and 0s < @expires_at - now <= 720h)
+
+  track.check_is_slower(@mph)
+  if @expires_at <= now or @expires_at - now > max_lifetime {
+    fail error.bad_request("expires_at must be within the next 720 hours", code: "bad_expiry")
+  }
+}
+
+fn record(
+  inspector: Inspector,
+  edit tx: Tx,
+  defect_id: Int,
+  new: NewTemporaryRepair,
+) -> Created<TemporaryRepair> {
+  defect = error.found(tx.find<Defect>(access.defects(), defect_id))
+  track = row.required(tx.find<Track>(access.tracks(), defect.track_id))
+  new.check_limits(track, row.required(tx.one<Moment>("select now()")))
+  if repairs.is_repaired(edit tx, defect_id) {
+    fail error.conflict("that defect has been repaired", code: "already_repaired")
+  }
+
+  id = row.required(tx.execute_one<Int>("""
+    insert into {access.temporary_repairs_to_record(inspector)}
+      (track_id, defect_id, description, mph, expires_at, recorded_by, restriction_ids)
+    values (
+      {track.id}, {defect.id}, {new.description}, {new.mph}, {new.expires_at}, {inspector.id},
+      array(select id from {access.restrictions()} where defect_id = {defect.id}))
+    returning id
+    """))
+  Created(row.required(find(edit tx, id)))
+}
+
+pub data Filter { track_id: Int? = none, defect_id: Int? = none, status: Status? = none }
+
+// A blank filter is refused, and not taken to mean every row.
+pub Filter is http.Query { null_is_none = false }
+
+fn list_temporary_repairs(
+  _: SignedIn<Bearer>,
+  filter: Filter,
+  paging: Paging,
+) -> Page<TemporaryRepair> {
+  var saved = access.temporary_repairs()
+  if filter.track_id is some(id) { saved = saved.where("track_id = {id}") }
+  if filter.defect_id is some(id) { saved = saved.where("defect_id = {id}") }
+  var rows = with_status(saved)
+  if filter.status is some(status) { rows = rows.where("status = {status}") }
+  db.page<TemporaryRepair>(rows, "id", paging.page())
+}
+
+fn show_temporary_repair(_: SignedIn<Bearer>, id: Int) -> TemporaryRepair {
+  error.found(db.find<TemporaryRepair>(with_status(access.temporary_repairs()), id))
+}
