@@ -203,5 +203,19 @@ pub fn temporary_repairs() -> sql.Rows<TemporaryRepairs> { TemporaryRepairs.rows
 pub fn temporary_repairs_to_record(
   inspector: Inspector,
 ) -> sql.Writable<TemporaryRepairs, sql.Everyone> {
-  TemporaryRepairs.rows().restrict_to("recorded_by = {inspector.id}")
+  TemporaryRepairs.rows()
+    .restrict_to("recorded_by = {inspector.id} and approved_at is null and withdrawn_at is null")
+}
+
+pub fn temporary_repairs_to_approve(
+  supervisor: Supervisor,
+) -> sql.Writable<TemporaryRepairs, sql.Everyone> {
+  TemporaryRepairs.rows()
+    .restrict_to("true", after_write: "approved_by = {supervisor.id} and withdrawn_at is null")
+}
+
+pub fn temporary_repairs_to_withdraw(
+  inspector: Inspector,
+) -> sql.Writable<TemporaryRepairs, sql.Everyone> {
+  TemporaryRepairs.rows().restrict_to("true", after_write: "withdrawn_by = {inspector.id}")
 }

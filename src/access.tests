@@ -6,8 +6,8 @@ import server/scenarios { anonymous, wait }
 import server/test_db
 import ./samples { every_row, reads, writes }
 import ./scenes {
-  Crew, admin, hire, is_refused, lock_until, post_defect, post_lift, post_repair, post_restriction,
-  post_temporary, post_track, with_crew, with_server,
+  Crew, admin, hire, is_refused, lock_until, post_approval, post_defect, post_lift, post_repair,
+  post_restriction, post_temporary, post_track, post_withdrawal, with_crew, with_server,
 }
 
 with scenarios
@@ -141,6 +141,11 @@ test "a record can only be written in the caller's own name" {
         values (1, 1, 11, 13, 10, {id})
         """)
       expect status == status_of("""
+        insert into {temporary_repairs_to_record(ida)}
+          (track_id, defect_id, restriction_ids, description, mph, expires_at, recorded_by)
+        values (1, 1, array[1], 'joint bars', 25, now() + {24h}, {id})
+        """)
+      expect status == status_of("""
         insert into {repairs_to_record(ida)} (defect_id, description, recorded_by)
         values (1, 'rail replaced', {id})
         """)
@@ -149,6 +154,15 @@ test "a record can only be written in the caller's own name" {
     for (id, status) in [(sue, 403), (sam.id, 200)] {
       expect status
         == status_of("update {restrictions_to_lift(sam)} set lifted_by = {id}, lifted_at = now()")
+      expect status == status_of("""
+        update {temporary_repairs_to_approve(sam)} set approved_by = {id}, approved_at = now()
+        """)
+    }
+
+    for (id, status) in [(ian, 403), (ida.id, 200)] {
+      expect status == status_of("""
+        update {temporary_repairs_to_withdraw(ida)} set withdrawn_by = {id}, withdrawn_at = now()
+        """)
     }
 
     expect test_db.rows("select placed_by, lifted_by from restriction") == [["2", "3"]]
@@ -163,7 +177,9 @@ fn set_up_crew(name: Str) -> Customer {
   for step in 0..3 {
     defect_id = post_defect(inspector, 12, track_id).int_at("id")
     id = post_restriction(inspector, defect_id, 11, 13, 10).int_at("id")
-    _ = post_temporary(inspector, defect_id, 25)
+    temporary_id = post_temporary(inspector, defect_id, 25).int_at("id")
+    if step >= 1 { _ = post_approval(supervisor, temporary_id) }
+    if step >= 2 { _ = post_withdrawal(inspector, temporary_id) }
     if step >= 1 { _ = post_repair(inspector, defect_id) }
     if step >= 2 { _ = post_lift(supervisor, id) }
   }
@@ -176,6 +192,11 @@ fn set_up_crew(name: Str) -> Customer {
         [inspector, dispatcher],
         "select id, lifted_by from restriction where lifted_at is not null",
       ),
+      (
+        [inspector, dispatcher],
+        "select id, approved_by from temporary_repair where approved_at is not null",
+      ),
+      ([supervisor, dispatcher], "select id, withdrawn_by from temporary_repair"),
       ([supervisor, dispatcher], "select * from repair"),
       ([supervisor, dispatcher], "select * from defect"),
       ([supervisor, inspector, dispatcher], "select * from track"),

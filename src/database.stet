@@ -248,5 +248,44 @@ pub Migrations is db.Schema {
       "temporary_repair",
       "not exists (select 1 from repair where defect_id = new.defect_id)",
     ),
+    db.step(
+      "add_approval_and_withdrawal",
+      """
+        alter table temporary_repair
+          add approved_by bigint,
+          add approved_as text not null default 'supervisor' check (approved_as = 'supervisor'),
+          add approved_at timestamptz,
+          add check ((approved_by is null) = (approved_at is null)),
+          add constraint approved_by_supervisor
+            foreign key (approved_by, approved_as) references account (id, role),
+          add withdrawn_by bigint,
+          add withdrawn_as text not null default 'inspector' check (withdrawn_as = 'inspector'),
+          add withdrawn_at timestamptz,
+          add check ((withdrawn_by is null) = (withdrawn_at is null)),
+          add constraint withdrawn_by_inspector
+            foreign key (withdrawn_by, withdrawn_as) references account (id, role);
+        create index temporary_repair_approved on temporary_repair (defect_id, id)
+          where approved_at is not null
+        """,
+    ),
+    // One update can't both approve and withdraw, since no caller may do both.
+    db_rules.on_update(
+      "temporary_repair_is_never_rewritten",
+      "temporary_repair",
+      """
+        old.withdrawn_at is null
+          and ((old.approved_at is null and new.withdrawn_at is null)
+            or (new.approved_by is not distinct from old.approved_by
+              and new.approved_at is not distinct from old.approved_at))
+          and new.id = old.id
+          and new.defect_id = old.defect_id
+          and new.restriction_ids = old.restriction_ids
+          and new.description = old.description
+          and new.mph = old.mph
+          and new.expires_at = old.expires_at
+          and new.recorded_by = old.recorded_by
+          and new.recorded_at = old.recorded_at
+        """,
+    ),
   ]
 }

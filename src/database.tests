@@ -3,15 +3,17 @@ import sql
 import server/scenarios
 import server/test_db
 import ./scenes {
-  admin, hire, hire_crew, is_refused, listed, patch_normal, post_defect, post_lift, post_repair,
-  post_restriction, post_track, with_crew, with_server_on,
+  admin, hire, hire_crew, is_refused, listed, patch_normal, post_approval, post_defect, post_lift,
+  post_repair, post_restriction, post_temporary, post_track, post_withdrawal, with_crew,
+  with_server_on,
 }
 
 with scenarios
 
 // Restrictions 1 and 2 are for the repaired defect 1, and the first is lifted. Restriction 3 is for
 // defect 2, which has no repair. Defect 3 has a repair and no restriction, and defect 4 has
-// neither. Accounts 5 and 6 are an inspector and a supervisor whom no record names.
+// neither. Accounts 5 and 6 are an inspector and a supervisor whom no record names. Temporary
+// repairs 1 to 3 are for defect 2, and are withdrawn, holding and pending.
 fn with_records(scene: fn()) {
   with_crew(crew => {
     _ = (hire("Ian", :inspector), hire("Sue", :supervisor))
@@ -19,6 +21,8 @@ fn with_records(scene: fn()) {
     for defect_id in [1, 1, 2] { _ = post_restriction(crew.inspector, defect_id, 11, 13, 10) }
     for defect_id in [1, 3] { _ = post_repair(crew.inspector, defect_id) }
     expect post_lift(crew.supervisor, 1).status() == 200
+    for _ in 0..3 { _ = post_temporary(crew.inspector, 2, 25) }
+    _ = (post_withdrawal(crew.inspector, 1), post_approval(crew.supervisor, 2))
     scene()
   })
 }
@@ -107,6 +111,18 @@ test "the database refuses a record whose author has the wrong role" {
         "update restriction set (lifted_by, lifted_as, lifted_at) = (2, 'inspector', now()) where id = 2",
         "restriction_lifted_as_check",
       ),
+      (
+        "insert into temporary_repair values (9, 1, 2, array[3], 'bars', 25, now() + '1 hour', 3)",
+        "recorded_by_inspector",
+      ),
+      (
+        "update temporary_repair set approved_by = 2, approved_at = now() where id = 3",
+        "approved_by_supervisor",
+      ),
+      (
+        "update temporary_repair set withdrawn_by = 3, withdrawn_at = now() where id = 3",
+        "withdrawn_by_inspector",
+      ),
     ]
     for (write, constraint) in writes { expect attempt(write).contains(constraint) }
   })
@@ -135,6 +151,60 @@ test "the database refuses to rewrite or delete a record" {
     expect attempt("delete from repair where defect_id = 3").contains("repair_is_kept")
     expect attempt("update defect set milepost = 1").contains("defect_is_final")
     expect attempt("delete from defect where id = 4").contains("defect_is_kept")
+  })
+}
+
+test "the database refuses to rewrite or delete a temporary repair" {
+  with_records(() => {
+    rewrites: List<Sql> = [
+      "update temporary_repair set withdrawn_by = 5 where id = 1",
+      "update temporary_repair set withdrawn_by = null, withdrawn_at = null where id = 1",
+      "update temporary_repair set approved_by = 3, approved_at = now() where id = 1",
+      "update temporary_repair set approved_by = 6 where id = 2",
+      "update temporary_repair set approved_at = now() where id = 2",
+      "update temporary_repair set approved_by = null, approved_at = null where id = 2",
+      "update temporary_repair set id = 9 where id = 3",
+      "update temporary_repair set defect_id = 4 where id = 3",
+      "update temporary_repair set restriction_ids = array[2, 3] where id = 3",
+      "update temporary_repair set description = 'tape' where id = 3",
+      "update temporary_repair set mph = 50 where id = 3",
+      "update temporary_repair set expires_at = expires_at + '1 hour' where id = 3",
+      "update temporary_repair set recorded_by = 5 where id = 3",
+      "update temporary_repair set recorded_at = now() where id = 3",
+      """
+        update temporary_repair
+        set approved_by = 3, approved_at = now(), withdrawn_by = 2, withdrawn_at = now() where id = 3
+        """,
+    ]
+    for rewrite in rewrites {
+      expect attempt(rewrite).contains("temporary_repair_is_never_rewritten")
+    }
+
+    expect attempt("delete from temporary_repair where id = 1").contains("temporary_repair_is_kept")
+  })
+}
+
+test "the database refuses a temporary repair of a repaired defect, or with a bad expiry" {
+  with_records(() => {
+    writes: List<(Sql, Text)> = [
+      (
+        "insert into temporary_repair values (9, 1, 1, array[2], 'bars', 25, now() + '1 hour', 2)",
+        "temporary_repair_precedes_repair",
+      ),
+      (
+        "insert into temporary_repair values (9, 1, 2, array[3], 'bars', 25, now(), 2)",
+        "expires_in_time",
+      ),
+      (
+        "insert into temporary_repair values (9, 1, 2, array[3], 'bars', 25, now() + '720:00:01', 2)",
+        "expires_in_time",
+      ),
+      (
+        "insert into temporary_repair values (9, 1, 2, array[3], 'bars', 25, now() + '720:00:00', 2)",
+        "done",
+      ),
+    ]
+    for (write, outcome) in writes { expect attempt(write).contains(outcome) }
   })
 }
 
@@ -209,6 +279,7 @@ test "the database refuses to empty a table" {
     wipes: List<Sql> = [
       "truncate restriction",
       "truncate repair",
+      "truncate temporary_repair",
       "truncate defect cascade",
       "truncate track cascade",
       "truncate account cascade",

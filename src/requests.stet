@@ -58,7 +58,9 @@ table query_names(path: Str) -> [Text] {
 
 // The library refuses an unknown field in a body that a handler reads.
 fn reads_body(route: http.Match, path: Str) -> Bool {
-  route.writes and path is not ("/restrictions/:id/lift" | "/accounts/:id/token")
+  route.writes
+    and path is not ("/restrictions/:id/lift" | "/temporary-repairs/:id/approve"
+      | "/temporary-repairs/:id/withdraw" | "/accounts/:id/token")
 }
 
 fn check_query(request: http.Request, known: [Text]) {

@@ -19,6 +19,8 @@ pub const writes: List<(Role, Text, Text, Text)> = [
     "/defects/1/temporary-repairs",
     `{"description":"joint bars","mph":25,"expires_at":"2027-03-02T09:00:00Z"}`,
   ),
+  (:supervisor, "POST", "/temporary-repairs/1/approve", ""),
+  (:inspector, "POST", "/temporary-repairs/1/withdraw", ""),
   (:inspector, "POST", "/defects/1/repair", `{"description":"rail replaced"}`),
   (:supervisor, "POST", "/restrictions/1/lift", ""),
 ]

@@ -137,6 +137,19 @@ pub fn post_temporary(by: TestClient, defect_id: Int, mph: Int, expires_at: Str?
   by.post("/defects/{defect_id}/temporary-repairs", body.finish())
 }
 
+pub fn post_approval(by: TestClient, id: Int) -> Reply {
+  by.post("/temporary-repairs/{id}/approve", "")
+}
+
+pub fn post_withdrawal(by: TestClient, id: Int) -> Reply {
+  by.post("/temporary-repairs/{id}/withdraw", "")
+}
+
+// Each temporary repair's status, in the order that they were recorded.
+pub fn statuses() -> List<Text> {
+  listed("/temporary-repairs").map(id => admin().get("/temporary-repairs/{id}").text_at("status"))
+}
+
 // Holds a lock in the database, and returns whether a request was waiting for it when it let go. A
 // transaction can't sleep, so it keeps asking.
 pub fn lock_until(lock: Sql, release: Moment) -> Bool {

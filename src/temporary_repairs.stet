@@ -8,7 +8,7 @@ import server/http { Created, SignedIn }
 import server/row
 import server/row_ids { Id }
 import server/verbs { Verbs }
-import ./access { Bearer, Inspector, TemporaryRepairs }
+import ./access { Bearer, Inspector, Supervisor, TemporaryRepairs }
 import ./defects { Defect }
 import ./repairs
 import ./tracks { Track }
@@ -16,11 +16,13 @@ import ./values { Description, Mph, Paging }
 
 pub fn add_routes(edit router: http.Router<Bearer>) {
   router.change("POST /defects/:defect_id/temporary-repairs", record)
+  router.change("POST /temporary-repairs/:id/approve", approve)
+  router.change("POST /temporary-repairs/:id/withdraw", withdraw)
   router.read("GET /temporary-repairs", list_temporary_repairs)
   router.read("GET /temporary-repairs/:id", show_temporary_repair)
 }
 
-pub type Status = expired | pending
+pub type Status = withdrawn | superseded | expired | holding | pending
 pub Status is Json
 pub Status is Row
 
@@ -32,6 +34,10 @@ data TemporaryRepair is Row {
   expires_at: Moment,
   recorded_by: Int,
   recorded_at: Moment,
+  approved_by: Int?,
+  approved_at: Moment?,
+  withdrawn_by: Int?,
+  withdrawn_at: Moment?,
   status: Status,
 }
 
@@ -42,7 +48,14 @@ fn with_status(rows: sql.Rows<TemporaryRepairs>) -> sql.Rows<TemporaryRepair> {
   """
     select *,
       case
+        when withdrawn_at is not null then 'withdrawn'
+        when exists (
+          select 1 from {access.temporary_repairs()} later
+          where later.defect_id = temporary_repair.defect_id
+            and later.id > temporary_repair.id and later.approved_at is not null
+        ) then 'superseded'
         when expires_at <= now() then 'expired'
+        when approved_at is not null then 'holding'
         else 'pending'
       end as status
     from {rows}
@@ -90,6 +103,38 @@ fn record(
     returning id
     """))
   Created(row.required(find(edit tx, id)))
+}
+
+fn approve(supervisor: Supervisor, edit tx: Tx, id: Int) -> TemporaryRepair {
+  status = error.found(find(edit tx, id)).status
+  status.check_not_ended()
+  if status == :holding {
+    fail error.conflict("it has already been approved", code: "already_approved")
+  }
+
+  tx.must_change("""
+    update {access.temporary_repairs_to_approve(supervisor)}
+    set approved_by = {supervisor.id}, approved_at = now() where id = {id}
+    """)
+  row.required(find(edit tx, id))
+}
+
+fn withdraw(inspector: Inspector, edit tx: Tx, id: Int) -> TemporaryRepair {
+  error.found(find(edit tx, id)).status.check_not_ended()
+  tx.must_change("""
+    update {access.temporary_repairs_to_withdraw(inspector)}
+    set withdrawn_by = {inspector.id}, withdrawn_at = now() where id = {id}
+    """)
+  row.required(find(edit tx, id))
+}
+
+fn Status.check_not_ended(self) {
+  match self {
+    :withdrawn => fail error.conflict("it has been withdrawn", code: "withdrawn")
+    :superseded => fail error.conflict("a later one has been approved", code: "superseded")
+    :expired => fail error.conflict("it has expired", code: "expired")
+    :holding | :pending => {}
+  }
 }
 
 pub data Filter { track_id: Int? = none, defect_id: Int? = none, status: Status? = none }

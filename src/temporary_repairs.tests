@@ -1,7 +1,7 @@
 import server/scenarios { move_clock }
 import ./scenes {
-  admin, from_now, is_refused, listed, patch_normal, post_defect, post_repair, post_temporary,
-  post_track, with_defect,
+  admin, from_now, hire, is_refused, listed, patch_normal, post_approval, post_defect, post_repair,
+  post_temporary, post_track, post_withdrawal, statuses, with_defect,
 }
 
 with scenarios
@@ -14,7 +14,8 @@ test "a temporary repair is recorded as pending, in the inspector's name" {
       == `{"id":1,"defect_id":1,"description":"joint bars","mph":10,`
         + `"expires_at":"2027-03-02T11:00:00.000001Z","recorded_by":2,"recorded_at":`
         + recorded.json_at("recorded_at")
-        + `,"status":"pending"}`
+        + `,"approved_by":null,"approved_at":null,"withdrawn_by":null,"withdrawn_at":null,`
+        + `"status":"pending"}`
     expect recorded.text_at("recorded_at").starts_with("2027-03-01T09:00")
     expect crew.dispatcher.get("/temporary-repairs/1").body == recorded.body
     expect crew.dispatcher.get("/temporary-repairs/2").status() == 404
@@ -72,5 +73,62 @@ test "temporary repairs are listed by track, defect and status, a page at a time
     path = "/temporary-repairs?track_id=1&status=expired&limit=1"
     expect listed(path) == [3]
     expect listed("{path}&after={admin().get(path).text_at("next")}") == [4]
+  })
+}
+
+test "the record shows who approved a temporary repair, and then who withdrew it" {
+  with_defect(crew => {
+    _ = post_temporary(crew.inspector, 1, 10)
+    approved = post_approval(crew.supervisor, 1)
+    expect approved.status() == 200 and approved.text_at("status") == "holding"
+    expect approved.int_at("approved_by") == 3 and approved.json_at("withdrawn_by") == "null"
+    expect approved.text_at("approved_at") > approved.text_at("recorded_at")
+
+    withdrawn = post_withdrawal(hire("Ian", :inspector), 1)
+    expect withdrawn.status() == 200 and withdrawn.text_at("status") == "withdrawn"
+    expect withdrawn.int_at("approved_by") == 3 and withdrawn.int_at("withdrawn_by") == 5
+    expect withdrawn.text_at("withdrawn_at") > approved.text_at("approved_at")
+    expect crew.dispatcher.get("/temporary-repairs/1").body == withdrawn.body
+
+    expect post_approval(crew.supervisor, 2).status() == 404
+    expect post_withdrawal(crew.inspector, 2).status() == 404
+  })
+}
+
+test "an approval supersedes its defect's earlier temporary repairs, for good" {
+  with_defect(crew => {
+    (ida, sam) = (crew.inspector, crew.supervisor)
+    for mph in [25, 10] { _ = post_temporary(ida, 1, mph) }
+    _ = post_approval(sam, 2)
+    expect is_refused(post_approval(sam, 1), 409, "superseded")
+    expect is_refused(post_approval(sam, 2), 409, "already_approved")
+
+    _ = post_temporary(ida, 1, 40)
+    expect post_withdrawal(ida, 3).status() == 200
+    expect is_refused(post_approval(sam, 3), 409, "withdrawn")
+    expect is_refused(post_withdrawal(ida, 3), 409, "withdrawn")
+    expect listed("/temporary-repairs") == [1, 2, 3]
+    expect listed("/temporary-repairs?status=holding") == [2]
+
+    _ = (post_defect(ida, 30), post_temporary(ida, 2, 10), post_approval(sam, 4))
+    expect statuses() == ["superseded", "holding", "withdrawn", "holding"]
+    _ = post_withdrawal(ida, 2)
+    expect statuses() == ["superseded", "withdrawn", "withdrawn", "holding"]
+  })
+}
+
+test "one that has ended can't be approved or withdrawn, and the first reason that applies is given" {
+  with_defect(crew => {
+    (ida, sam) = (crew.inspector, crew.supervisor)
+    for _ in 0..4 { _ = post_temporary(ida, 1, 10) }
+    _ = (post_withdrawal(ida, 1), post_approval(sam, 2), post_approval(sam, 3))
+    move_clock(24h)
+    reasons: List<Text> = ["withdrawn", "superseded", "expired", "expired"]
+    for i, reason in reasons {
+      expect is_refused(post_approval(sam, i + 1), 409, reason)
+      expect is_refused(post_withdrawal(ida, i + 1), 409, reason)
+    }
+
+    expect statuses() == reasons
   })
 }
