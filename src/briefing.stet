@@ -1,5 +1,6 @@
 // Turns the restrictions in force into the segments that a dispatcher is sent. `is_right` is about
 // those very records, and shares no helper with the code that makes them.
+import json { Json }
 import sql { Row }
 import ./governing { Cause, Limit, Segment, Span }
 import ./values { Milepost, Mph }
@@ -7,8 +8,16 @@ import ./values { Milepost, Mph }
 // A train runs from one milepost to the other, up or down.
 pub data Route { from: Milepost, to: Milepost } where from != to
 
-// A restriction that's in force, with its defect.
-pub data InForce is Row {
+// The speed that a holding temporary repair allows over one restriction, which may be no faster.
+pub data Easing is Row {
+  restriction_id: Int,
+  temporary_repair_id: Int,
+  mph: Mph,
+  expires_at: Moment,
+}
+
+// A restriction that's in force, with its defect, and any easing that counts for the trip.
+pub data InForce {
   id: Int,
   from_milepost: Milepost,
   to_milepost: Milepost,
@@ -16,7 +25,10 @@ pub data InForce is Row {
   defect_id: Int,
   defect_milepost: Milepost,
   defect_description: Text,
+  easing: Easing? = none,
 } where from_milepost < to_milepost
+
+pub InForce is Row { skip easing }
 
 // In these two, a train reaches `from_milepost` first.
 pub data SegmentView {
@@ -33,7 +45,11 @@ pub data CauseView {
   defect_id: Int,
   defect_milepost: Milepost,
   defect_description: Text,
+  temporary_repair_id: Int?,
+  eased_until: Moment?,
 }
+
+pub CauseView is Json { writes_null = true }
 
 // ## What a dispatcher can rely on
 
@@ -42,12 +58,17 @@ spec fn Route.meets_in_order(self, first: Milepost, second: Milepost) -> Bool {
 }
 
 // These two are about the ground between two mileposts, in either order.
-spec fn InForce.overlaps(self, a: Milepost, b: Milepost) -> Bool {
+pub spec fn InForce.overlaps(self, a: Milepost, b: Milepost) -> Bool {
   (@from_milepost < a or @from_milepost < b) and (a < @to_milepost or b < @to_milepost)
 }
 
 spec fn InForce.covers(self, a: Milepost, b: Milepost) -> Bool {
   @from_milepost <= a <= @to_milepost and @from_milepost <= b <= @to_milepost
+}
+
+// A restriction's limit.
+spec fn InForce.allowed_mph(self) -> Mph {
+  if @easing is some(easing) { max(@mph, easing.mph) } else { @mph }
 }
 
 // The segments take the train from its start to its end, and each begins where the speed changes.
@@ -68,7 +89,7 @@ spec fn follow(segments: [SegmentView], route: Route) -> Bool {
 spec fn is_safe(segment: SegmentView, normal: Mph, in_force: [InForce]) -> Bool {
   segment.mph <= normal and every restriction in in_force {
     if restriction.overlaps(segment.from_milepost, segment.to_milepost) {
-      segment.mph <= restriction.mph
+      segment.mph <= restriction.allowed_mph()
     }
   }
 }
@@ -84,6 +105,16 @@ spec fn has_causes(segment: SegmentView, normal: Mph, route: Route) -> Bool {
     and every i in 1..causes.size { causes[i - 1].to_milepost == causes[i].from_milepost }
 }
 
+// The cause names a temporary repair and its expiry just when that has raised the limit.
+spec fn shows_easing(cause: CauseView, restriction: InForce) -> Bool {
+  if restriction.easing is some(easing) and restriction.allowed_mph() != restriction.mph {
+    cause.temporary_repair_id == easing.temporary_repair_id
+      and cause.eased_until == easing.expires_at
+  } else {
+    cause.temporary_repair_id is none and cause.eased_until is none
+  }
+}
+
 // The cause names this restriction and its defect, and the restriction sets that speed on all of
 // it.
 spec fn names(cause: CauseView, mph: Mph, restriction: InForce) -> Bool {
@@ -91,7 +122,8 @@ spec fn names(cause: CauseView, mph: Mph, restriction: InForce) -> Bool {
     and cause.defect_id == restriction.defect_id
     and cause.defect_milepost == restriction.defect_milepost
     and cause.defect_description == restriction.defect_description
-    and restriction.mph == mph
+    and restriction.allowed_mph() == mph
+    and shows_easing(cause, restriction)
     and restriction.covers(cause.from_milepost, cause.to_milepost)
 }
 
@@ -99,7 +131,7 @@ spec fn names(cause: CauseView, mph: Mph, restriction: InForce) -> Bool {
 // earlier.
 spec fn blames_rightly(cause: CauseView, mph: Mph, in_force: [InForce]) -> Bool {
   (any restriction in in_force { names(cause, mph, restriction) }) and every other in in_force {
-    if other.mph == mph and other.overlaps(cause.from_milepost, cause.to_milepost) {
+    if other.allowed_mph() == mph and other.overlaps(cause.from_milepost, cause.to_milepost) {
       cause.restriction_id <= other.id
     }
   }
@@ -158,7 +190,11 @@ pub fn Route.span(self) -> Span {
 }
 
 pub fn InForce.limit(self) -> Limit {
-  Limit { span: Span { from: @from_milepost, to: @to_milepost }, mph: @mph }
+  Limit { span: Span { from: @from_milepost, to: @to_milepost }, mph: @raised_by()?.mph else @mph }
+}
+
+fn InForce.raised_by(self) -> Easing? {
+  if @easing is some(easing) and easing.mph > @mph { easing } else { none }
 }
 
 fn view(segment: Segment, route: Route, in_force: [InForce]) -> SegmentView {
@@ -197,6 +233,8 @@ fn view_cause(cause: Cause, route: Route, in_force: [InForce]) -> CauseView {
     defect_id: restriction.defect_id,
     defect_milepost: restriction.defect_milepost,
     defect_description: restriction.defect_description,
+    temporary_repair_id: restriction.raised_by()?.temporary_repair_id,
+    eased_until: restriction.raised_by()?.expires_at,
   }
 }
 

@@ -6,8 +6,9 @@ import server/http { SignedIn }
 import server/row
 import server/verbs { Verbs }
 import ./access { Bearer }
-import ./briefing { InForce, Route, SegmentView }
+import ./briefing { Easing, InForce, Route, SegmentView }
 import ./governing { Span }
+import ./temporary_repairs
 import ./tracks { Track }
 import ./values { Milepost, Mph }
 
@@ -16,7 +17,8 @@ pub fn add_routes(edit router: http.Router<Bearer>) {
 }
 
 // A trip goes from one milepost to the other, up or down. By default it's the whole track. With
-// `until`, the restrictions that are due to start by then count too.
+// `until`, the restrictions that are due to start by then count too, and the easings that expire by
+// then don't.
 pub data Trip {
   from_milepost: Milepost? = none,
   to_milepost: Milepost? = none,
@@ -37,6 +39,14 @@ data Speeds is Json {
 // All that a trip's speeds depend on, as the database had it at one moment.
 data Survey { normal_mph: Mph, route: Route, as_of: Moment, until: Moment, in_force: List<InForce> }
 
+spec fn may_cross(restriction: InForce, mph: Mph, until: Moment) -> Bool {
+  mph <= restriction.mph
+    or (restriction.easing is some(easing)
+      and easing.restriction_id == restriction.id
+      and mph <= easing.mph
+      and until < easing.expires_at)
+}
+
 fn show_speeds(_: SignedIn<Bearer>, request: http.Request, track_id: Int, trip: Trip) -> Speeds {
   claim if succeeds {
     any survey(_, id, asked) returned seen {
@@ -47,6 +57,19 @@ fn show_speeds(_: SignedIn<Bearer>, request: http.Request, track_id: Int, trip: 
         and result.as_of == seen.as_of
         and result.until == seen.until
         and briefing.is_right(result.segments, seen.route, seen.normal_mph, seen.in_force)
+    }
+  }
+
+  // No train outruns a restriction on a temporary repair that's too weak, or expires on the way.
+  claim if succeeds {
+    any survey(_, _, _) returned seen {
+      every segment in result.segments {
+        every restriction in seen.in_force {
+          if restriction.overlaps(segment.from_milepost, segment.to_milepost) {
+            may_cross(restriction, segment.mph, result.until)
+          }
+        }
+      }
     }
   }
 
@@ -90,6 +113,14 @@ fn survey(edit tx: Tx, track_id: Int, trip: Trip) -> Survey {
     }
   }
 
+  claim if succeeds {
+    every restriction in result.in_force {
+      if restriction.easing is some(easing) {
+        easing.restriction_id == restriction.id and result.until < easing.expires_at
+      }
+    }
+  }
+
   track = error.found(tx.find<Track>(access.tracks(), track_id))
   route = trip.route_on(track)
 
@@ -125,6 +156,11 @@ fn Trip.route_on(self, track: Track) -> Route {
 // proof can't see an `order by`.
 fn find_in_force(edit tx: Tx, track_id: Int, span: Span, until: Moment) -> List<InForce> {
   claim if succeeds { briefing.is_in_order_placed(result) }
+  claim if succeeds {
+    any temporary_repairs.find_easings(_, _) returned easings {
+      every restriction in result { has_its_easing(restriction, easings, until) }
+    }
+  }
 
   var found = tx.all<InForce>("""
     select restriction.id, from_milepost, to_milepost, mph, defect_id,
@@ -135,5 +171,31 @@ fn find_in_force(edit tx: Tx, track_id: Int, span: Span, until: Moment) -> List<
       and from_milepost < {span.to} and {span.from} < to_milepost
     """)
   found.sort_by_int(restriction => restriction.id)
+
+  easings = temporary_repairs.find_easings(edit tx, found.map(restriction => restriction.defect_id))
+  ease(edit found, easings, until)
   found
+}
+
+// The restriction has one of its own easings that outlasts the trip, unless there's none.
+spec fn has_its_easing(restriction: InForce, easings: [Easing], until: Moment) -> Bool {
+  if restriction.easing is some(easing) {
+    easings.has(easing) and easing.restriction_id == restriction.id and easing.expires_at > until
+  } else {
+    every other in easings {
+      other.restriction_id != restriction.id or other.expires_at <= until
+    }
+  }
+}
+
+fn ease(edit in_force: List<InForce>, easings: [Easing], until: Moment) {
+  claim in_force.size == (old in_force).size
+  claim every i, restriction in in_force {
+    restriction == InForce { ..(old in_force)[i], easing: restriction.easing }
+      and has_its_easing(restriction, easings, until)
+  }
+
+  lasting = easings.filter(easing => easing.expires_at > until)
+  by_restriction = Map.of(lasting, easing => (easing.restriction_id, easing))
+  for edit restriction in in_force { restriction.easing = by_restriction.get(restriction.id) }
 }

@@ -1,8 +1,9 @@
 import tasks
 import server/scenarios { kill, move_clock, set_peer, start }
 import ./scenes {
-  Crew, admin, from_now, is_refused, listed, post_defect, post_lift, post_repair, post_restriction,
-  post_track, patch_normal, with_crew, with_defect,
+  Crew, admin, from_now, is_refused, listed, patch_normal, post_approval, post_defect, post_lift,
+  post_repair, post_restriction, post_temporary, post_track, post_withdrawal, statuses, with_crew,
+  with_defect,
 }
 import ./values { Miles, NormalMph }
 
@@ -19,17 +20,24 @@ fn clear(crew: Crew, id: Int) {
   expect post_lift(crew.supervisor, id).status() == 200
 }
 
-// Describes a trip on track 1, with the ids of each segment's restrictions.
+// Describes a trip on track 1, with the ids of each segment's restrictions. "#1+2" is restriction
+// 1, as eased by temporary repair 2.
 fn profile(crew: Crew, query: Str = "") -> Text {
   speeds = json.decode<Speeds>(crew.dispatcher.get("/tracks/1/speeds{query}").body)
   speeds.segments
     .map(segment => {
       from = segment.from_milepost.text().without_trailing_zeros()
       to = segment.to_milepost.text().without_trailing_zeros()
-      ids = segment.causes.map(cause => " #{cause.restriction_id}").join("")
+      ids = segment.causes.map(label).join("")
       "{from}-{to} at {segment.mph}{ids}"
     })
     .join(", ")
+}
+
+fn label(cause: briefing.CauseView) -> Text {
+  expect (cause.temporary_repair_id is none) == (cause.eased_until is none)
+  id = cause.temporary_repair_id else return " #{cause.restriction_id}"
+  " #{cause.restriction_id}+{id}"
 }
 
 test "a segment names the restriction and the defect responsible" {
@@ -41,7 +49,8 @@ test "a segment names the restriction and the defect responsible" {
     expect reply.json_at("segments.0")
       == `{"from_milepost":12.500,"to_milepost":12.000,"mph":10,"causes":[`
         + `{"from_milepost":12.500,"to_milepost":12.000,"restriction_id":1,"defect_id":2,`
-        + `"defect_milepost":12.250,"defect_description":"cracked rail"}]}`
+        + `"defect_milepost":12.250,"defect_description":"cracked rail",`
+        + `"temporary_repair_id":null,"eased_until":null}]}`
     expect reply.json_at("segments.1")
       == `{"from_milepost":12.000,"to_milepost":11.000,"mph":60,"causes":[]}`
   })
@@ -298,5 +307,113 @@ test "with the database down, a dispatcher gets an error and not the normal spee
     expect crew.dispatcher.get("/tracks/1/speeds").status() == 503
     set_peer("sql", :ok)
     expect profile(crew) == "0-100 at 10 #1"
+  })
+}
+
+// ## Temporary repairs
+
+// Restriction 1 stops trains from milepost 29 to 31, for defect 1.
+fn with_broken_rail(scene: fn(Crew)) {
+  with_defect(crew => {
+    _ = post_restriction(crew.inspector, 1, 29, 31, 0)
+    scene(crew)
+  })
+}
+
+const short_trip: Str = "?from_milepost=29&to_milepost=31"
+const long_trip: Str = "?from_milepost=28&to_milepost=32"
+
+fn record_and_approve(crew: Crew, mph: Int, expires_at: Str? = none) {
+  id = post_temporary(crew.inspector, 1, mph, expires_at).int_at("id")
+  expect post_approval(crew.supervisor, id).status() == 200
+}
+
+test "an approved temporary repair lets trains move, and the defect still needs its repair" {
+  with_broken_rail(crew => {
+    (ida, sam, dee) = (crew.inspector, crew.supervisor, crew.dispatcher)
+    recorded = post_temporary(ida, 1, 10)
+    expect profile(crew, short_trip) == "29-31 at 0 #1"
+    _ = post_approval(sam, 1)
+    kill()
+    start([])
+    expect profile(crew, short_trip) == "29-31 at 10 #1+1"
+    expect dee.get("/tracks/1/speeds{short_trip}").text_at("segments.0.causes.0.eased_until")
+      == recorded.text_at("expires_at")
+    expect dee.get("/restrictions/1").int_at("mph") == 0
+    expect is_refused(post_lift(sam, 1), 409, "not_repaired")
+    expect listed("/defects?repaired=false") == [1]
+
+    expect post_repair(ida, 1).status() == 201
+    expect profile(crew, short_trip) == "29-31 at 10 #1+1"
+    expect is_refused(post_temporary(ida, 1, 10), 409, "already_repaired")
+    expect post_lift(sam, 1).status() == 200
+    expect profile(crew, short_trip) == "29-31 at 60"
+  })
+}
+
+test "a temporary repair raises only its own defect's lower limits, and ties go by the new limit" {
+  with_broken_rail(crew => {
+    ida = crew.inspector
+    _ = (post_restriction(ida, 1, 28, 32, 40), post_defect(ida, 30.5))
+    _ = (post_restriction(ida, 2, 30, 31.5, 25), post_restriction(ida, 2, 30.4, 30.6, 10))
+    record_and_approve(crew, 25)
+    expect profile(crew, long_trip)
+      == "28-29 at 40 #2, 29-30.4 at 25 #1+1, 30.4-30.6 at 10 #4, 30.6-31.5 at 25 #1+1 #3, "
+        + "31.5-32 at 40 #2"
+    reply = crew.dispatcher.get("/tracks/1/speeds{long_trip}")
+    expect reply.json_at("segments.3.causes.0.to_milepost") == "31.000"
+
+    _ = patch_normal(25)
+    expect profile(crew, long_trip) == "28-30.4 at 25, 30.4-30.6 at 10 #4, 30.6-32 at 25"
+  })
+}
+
+test "an easing covers scheduled restrictions, and counts only for a trip that ends before it" {
+  with_broken_rail(crew => {
+    _ = post_restriction(crew.inspector, 1, 28, 32, 5, from_now(2h))
+    record_and_approve(crew, 10, "2027-03-02T09:00:00Z")
+    expect profile(crew, long_trip) == "28-29 at 60, 29-31 at 10 #1+1, 31-32 at 60"
+    for until in ["2027-03-02T08:59:59Z", "2027-03-02T08:59:59.999999Z"] {
+      expect profile(crew, "{long_trip}&until={until}") == "28-32 at 10 #2+1 #1+1 #2+1"
+    }
+
+    not_eased = "28-29 at 5 #2, 29-31 at 0 #1, 31-32 at 5 #2"
+    expect profile(crew, "{long_trip}&until=2027-03-02T09:00:00Z") == not_eased
+    move_clock(24h)
+    expect profile(crew, long_trip) == not_eased
+    expect profile(crew, "{long_trip}&until=2027-03-01T12:00:00Z") == not_eased
+    expect statuses() == ["expired"]
+    expect is_refused(post_withdrawal(crew.inspector, 1), 409, "expired")
+  })
+}
+
+test "a restriction that's placed after a temporary repair isn't eased, whatever the clock says" {
+  clock_change = each(0h, -1h)
+  with_broken_rail(crew => {
+    (ida, sam) = (crew.inspector, crew.supervisor)
+    _ = post_temporary(ida, 1, 25)
+    move_clock(clock_change)
+    _ = (post_restriction(ida, 1, 29.5, 30.5, 5), post_approval(sam, 1))
+    partly_eased = "29-29.5 at 25 #1+1, 29.5-30.5 at 5 #2, 30.5-31 at 25 #1+1"
+    expect profile(crew, short_trip) == partly_eased
+
+    move_clock(clock_change)
+    _ = post_temporary(ida, 1, 10)
+    expect profile(crew, short_trip) == partly_eased
+    _ = post_approval(sam, 2)
+    expect profile(crew, short_trip) == "29-31 at 10 #1+2"
+    expect statuses() == ["superseded", "holding"]
+
+    _ = post_withdrawal(ida, 2)
+    expect profile(crew, short_trip) == "29-31 at 0 #1"
+    expect is_refused(post_withdrawal(ida, 1), 409, "superseded")
+  })
+}
+
+test "withdrawing a pending temporary repair leaves the one that's holding" {
+  with_broken_rail(crew => {
+    record_and_approve(crew, 10)
+    _ = (post_temporary(crew.inspector, 1, 40), post_withdrawal(crew.inspector, 2))
+    expect profile(crew, short_trip) == "29-31 at 10 #1+1"
   })
 }

@@ -9,6 +9,7 @@ import server/row
 import server/row_ids { Id }
 import server/verbs { Verbs }
 import ./access { Bearer, Inspector, Supervisor, TemporaryRepairs }
+import ./briefing { Easing }
 import ./defects { Defect }
 import ./repairs
 import ./tracks { Track }
@@ -64,6 +65,17 @@ fn with_status(rows: sql.Rows<TemporaryRepairs>) -> sql.Rows<TemporaryRepair> {
 
 fn find(edit tx: Tx, id: Int) -> TemporaryRepair? {
   tx.find<TemporaryRepair>(with_status(access.temporary_repairs()), id)
+}
+
+// A defect has at most one temporary repair that's holding, so a restriction has at most one
+// easing.
+pub fn find_easings(edit tx: Tx, defect_ids: [Int]) -> List<Easing> {
+  of_defects = with_status(access.temporary_repairs().where("defect_id = any({defect_ids})"))
+  tx.all<Easing>("""
+    select unnest(restriction_ids) as restriction_id, id as temporary_repair_id, mph, expires_at
+    from {access.temporary_repairs()}
+    where id in (select id from {of_defects} shown where status = 'holding')
+    """)
 }
 
 type MovingMph = Mph where it >= 1
