@@ -1,8 +1,10 @@
 // Compares the server with a model that's written from the spec, a stretch of track at a time.
 import json
+import time
 import server/scenarios { Reply, kill, move_clock, start }
 import ./scenes {
-  Crew, patch_normal, post_lift, post_repair, post_restriction, post_track, with_crew,
+  Crew, is_refused, patch_normal, post_approval, post_lift, post_repair, post_restriction,
+  post_temporary, post_track, post_withdrawal, statuses, with_crew,
 }
 import ./values { Miles }
 
@@ -39,51 +41,101 @@ data Order {
 type Hours = Int where -1 <= it <= 2
 data Trip { from: Post, to: Post, until: Hours? } where from != to
 
+// A temporary repair's speed may tie with a limit or a normal speed, or lie between two.
+const temporary_speeds: List<Int> = [10, 15, 20, 60]
+
+data Bars { defect: Pick, speed: LimitChoice, extra_hours: Choice }
+
 type Action =
   | place(Order)
   | repair(Pick)
   | lift(Pick)
   | repair_and_lift(Pick)
+  | record(Bars)
+  | record_and_approve(Bars)
+  | approve(Pick)
+  | withdraw(Pick)
   | set_normal(track: Choice, speed: Choice)
   | pass_hour
   | restart
 
 // Each run begins with some restrictions, so that most of its actions have something to change.
 type Orders = List<Order> where 2 <= it.size <= 5
-type Actions = List<Action> where it.size <= 12
+type Actions = List<Action> where it.size <= 20
 
 data Defect { id: Int, track_id: Int, post: Post, is_repaired: Bool = false }
 data Placed { id: Int, order: Order, defect_at: Size, start_hour: Int, is_lifted: Bool = false }
 
+// It may ease only the first `placed_count` restrictions.
+data Temporary {
+  id: Int,
+  defect_at: Size,
+  mph: Int,
+  expiry_hour: Int,
+  placed_count: Size,
+  is_approved: Bool = false,
+  is_superseded: Bool = false,
+  is_withdrawn: Bool = false,
+}
+
 data Model {
   defects: List<Defect> = [],
   placed: List<Placed> = [],
+  temporaries: List<Temporary> = [],
   normal_mph: Map<Int, Int> = Map.of_pairs([(1, 60), (2, 60)]),
   highest_mph: Map<Int, Int> = Map.of_pairs([(1, 60), (2, 60)]),
   hour: Int = 9,
 }
 
-data Blame { restriction_id: Int, defect_id: Int, milepost: Miles, description: Text }
+data Blame {
+  restriction_id: Int,
+  defect_id: Int,
+  milepost: Miles,
+  description: Text,
+  temporary_repair_id: Int?,
+  eased_until: Moment?,
+}
+
 data StretchSpeed { stretch: Int, mph: Int, blame: Blame? = none }
 
 fn Defect.description(self) -> Text { "defect number {@id}" }
-fn time_at(hour: Int) -> Text { "2027-03-01T{hour.zero_pad(2)}:00:00Z" }
+fn time_at(hour: Int) -> Text { "2027-03-0{1 + hour / 24}T{(hour % 24).zero_pad(2)}:00:00Z" }
+
+fn Temporary.status(self, hour: Int) -> Text {
+  if @is_withdrawn { return "withdrawn" }
+  if @is_superseded { return "superseded" }
+  if hour >= @expiry_hour { return "expired" }
+  if @is_approved { "holding" } else { "pending" }
+}
 
 fn Model.speed_on(self, stretch: Int, until_hour: Int) -> StretchSpeed {
   var speed = StretchSpeed { stretch, mph: @normal_mph[1] }
-  for placed in @placed {
+  for at, placed in @placed {
     (order, defect) = (placed.order, @defects[placed.defect_at])
     has_started = placed.start_hour <= @hour or placed.start_hour <= until_hour
     is_here = defect.track_id == 1 and order.from <= stretch < order.to
-    if has_started and not placed.is_lifted and is_here and limits[order.limit] < speed.mph {
+    raised_by = @temporaries.first_where(it => {
+      it.status(@hour) == "holding"
+        and it.defect_at == placed.defect_at
+        and at < it.placed_count
+        and it.expiry_hour > until_hour
+        and it.mph > limits[order.limit]
+    })
+
+    mph = raised_by?.mph else limits[order.limit]
+    if has_started and not placed.is_lifted and is_here and mph < speed.mph {
       blame = Blame {
         restriction_id: placed.id,
         defect_id: defect.id,
         milepost: mileposts[defect.post],
         description: defect.description(),
+        temporary_repair_id: raised_by?.id,
+        eased_until: raised_by.map(
+          it => time.parse(time_at(it.expiry_hour)) else panic("not a time")
+        ),
       }
 
-      speed = StretchSpeed { stretch, mph: limits[order.limit], blame }
+      speed = StretchSpeed { stretch, mph, blame }
     }
   }
 
@@ -130,6 +182,48 @@ fn Model.lift(edit self, crew: Crew, at: Size) {
   if may_lift { @placed[at].is_lifted = true }
 }
 
+// Returns whether it was recorded.
+fn Model.record(edit self, crew: Crew, bars: Bars) -> Bool {
+  defect_at = bars.defect % @defects.size
+  (defect, mph) = (@defects[defect_at], temporary_speeds[bars.speed])
+  expiry_hour = @hour + 1 + bars.extra_hours
+  reply = post_temporary(crew.inspector, defect.id, mph, time_at(expiry_hour))
+  is_slower = mph < @highest_mph[defect.track_id]
+  expect reply.status() == if not is_slower { 400 } else if defect.is_repaired { 409 } else { 201 }
+  if reply.status() != 201 { return false }
+
+  id = reply.int_at("id")
+  @temporaries.push(Temporary { id, defect_at, mph, expiry_hour, placed_count: @placed.size })
+  true
+}
+
+fn Model.approve(edit self, crew: Crew, at: Size) {
+  status = @temporaries[at].status(@hour)
+  reply = post_approval(crew.supervisor, @temporaries[at].id)
+  if status != "pending" {
+    expect is_refused(reply, 409, if status == "holding" { "already_approved" } else { status })
+    return
+  }
+
+  expect reply.status() == 200
+  @temporaries[at].is_approved = true
+  defect_at = @temporaries[at].defect_at
+  for edit earlier in @temporaries[..at] {
+    if earlier.defect_at == defect_at { earlier.is_superseded = true }
+  }
+}
+
+fn Model.withdraw(edit self, crew: Crew, at: Size) {
+  status = @temporaries[at].status(@hour)
+  reply = post_withdrawal(crew.inspector, @temporaries[at].id)
+  if status == "pending" or status == "holding" {
+    expect reply.status() == 200
+    @temporaries[at].is_withdrawn = true
+  } else {
+    expect is_refused(reply, 409, status)
+  }
+}
+
 fn Model.act(edit self, crew: Crew, action: Action) {
   match action {
     :place(order) => @place(crew, order)
@@ -141,6 +235,11 @@ fn Model.act(edit self, crew: Crew, action: Action) {
       @repair(crew, @placed[at].defect_at)
       @lift(crew, at)
     }
+    :record(bars) => _ = @record(crew, bars)
+    :record_and_approve(bars) => if @record(crew, bars) { @approve(crew, @temporaries.size - 1) }
+    :approve(_) | :withdraw(_) if @temporaries.is_empty() => {}
+    :approve(pick) => @approve(crew, pick % @temporaries.size)
+    :withdraw(pick) => @withdraw(crew, pick % @temporaries.size)
     :set_normal(track, speed) => {
       (track_id, mph) = (track_ids[track], normal_speeds[speed])
       expect patch_normal(mph, track_id).status() == 200
@@ -189,6 +288,8 @@ fn speeds_in(reply: Reply, segment: Str) -> List<StretchSpeed> {
       defect_id: reply.int_at("{cause}.defect_id"),
       milepost: miles_at(reply, "{cause}.defect_milepost"),
       description: reply.text_at("{cause}.defect_description"),
+      temporary_repair_id: json.decode<Int?>(reply.json_at("{cause}.temporary_repair_id")),
+      eased_until: json.decode<Moment?>(reply.json_at("{cause}.eased_until")),
     }
 
     for stretch in stretches_at(reply, cause) { speeds.push(StretchSpeed { stretch, mph, blame }) }
@@ -227,6 +328,7 @@ test "the server agrees with a stretch-by-stretch model" (
     var model = Model {}
     for action in orders.map(order => Action.place(order)) + actions {
       model.act(crew, action)
+      expect statuses() == model.temporaries.map(it => it.status(model.hour))
       model.check_trip(crew, Trip { from: 0, to: 7, until: none })
       model.check_trip(crew, Trip { from: 7, to: 0, until: 1 })
       model.check_trip(crew, trip)
