@@ -343,3 +343,25 @@ test "a database with twins, a lowered speed and a distant start is upgraded, an
     expect post_lift(crew.supervisor, 1).status() == 200
   })
 }
+
+test "a restriction from before temporary repairs can be eased after the upgrade" {
+  before_temporary_repairs = Migrations.steps[..30]
+  records: List<Sql> = [
+    "insert into track values (default, 'Main 1', 0, 50, 60)",
+    "insert into account values (default, 'Ian', 'inspector')",
+    "insert into defect values (default, 1, 30, 'broken rail', 2)",
+    "insert into restriction values (default, 1, 1, 29, 31, 0, null, 2)",
+  ]
+  with_server_on(before_temporary_repairs, records, () => {
+    crew = hire_crew()
+    trip = "/tracks/1/speeds?from_milepost=29&to_milepost=31"
+    expect crew.dispatcher.get(trip).int_at("segments.0.mph") == 0
+    expect listed("/temporary-repairs") == []
+
+    _ = (post_temporary(crew.inspector, 1, 10), post_approval(crew.supervisor, 1))
+    eased = crew.dispatcher.get(trip)
+    expect eased.int_at("segments.0.mph") == 10
+    expect eased.int_at("segments.0.causes.0.restriction_id") == 1
+    expect eased.int_at("segments.0.causes.0.temporary_repair_id") == 1
+  })
+}

@@ -1,9 +1,9 @@
 import tasks
-import server/scenarios { kill, move_clock, set_peer, start }
+import server/scenarios { kill, move_clock, set_peer, start, wait }
 import ./scenes {
-  Crew, admin, from_now, is_refused, listed, patch_normal, post_approval, post_defect, post_lift,
-  post_repair, post_restriction, post_temporary, post_track, post_withdrawal, statuses, with_crew,
-  with_defect,
+  Crew, admin, from_now, hire, is_refused, listed, lock_until, patch_normal, post_approval,
+  post_defect, post_lift, post_repair, post_restriction, post_temporary, post_track,
+  post_withdrawal, statuses, with_crew, with_defect,
 }
 import ./values { Miles, NormalMph }
 
@@ -415,5 +415,125 @@ test "withdrawing a pending temporary repair leaves the one that's holding" {
     record_and_approve(crew, 10)
     _ = (post_temporary(crew.inspector, 1, 40), post_withdrawal(crew.inspector, 2))
     expect profile(crew, short_trip) == "29-31 at 10 #1+1"
+  })
+}
+
+test "a withdrawal that races the approval always ends the temporary repair" {
+  set_time_limit(120s)
+  head_start = 10ms * each(-1..=1)
+  with_broken_rail(crew => {
+    _ = post_temporary(crew.inspector, 1, 10)
+    (approval, withdrawal) = simulate(
+      only: [],
+      () => tasks.all(
+        () => {
+          wait(10ms - head_start)
+          post_approval(crew.supervisor, 1)
+        },
+        () => {
+          wait(10ms)
+          post_withdrawal(crew.inspector, 1)
+        },
+      ),
+    )
+
+    expect withdrawal.status() == 200
+    was_approved = withdrawal.json_at("approved_by") == "3"
+    expect if was_approved {
+      approval.status() == 200
+    } else {
+      is_refused(approval, 409, "withdrawn")
+    }
+
+    expect statuses() == ["withdrawn"] and profile(crew, short_trip) == "29-31 at 0 #1"
+  })
+}
+
+test "when two temporary repairs are approved at once, the later one holds" {
+  set_time_limit(120s)
+  with_broken_rail(crew => {
+    for mph in [25, 10] { _ = post_temporary(crew.inspector, 1, mph) }
+    (earlier, later) = simulate(only: [], () => {
+      tasks.all(() => post_approval(crew.supervisor, 1), () => post_approval(crew.supervisor, 2))
+    })
+
+    expect earlier.status() == 200 or is_refused(earlier, 409, "superseded")
+    expect later.status() == 200
+    expect statuses() == ["superseded", "holding"]
+    expect profile(crew, short_trip) == "29-31 at 10 #1+2"
+  })
+}
+
+// Holds up one of Ida's writes once it has its id and its time, since a foreign key needs her
+// account's row, and runs `overtake` meanwhile.
+fn overtaken(write: fn() -> scenarios.Reply, overtake: fn()) -> scenarios.Reply {
+  release = Clock.now() + 500ms
+  (was_held, reply, _) = tasks.all(
+    () => lock_until("select 1 from account where id = 2 for update", release),
+    () => {
+      wait(100ms)
+      write()
+    },
+    () => {
+      wait(300ms)
+      overtake()
+      expect Clock.now() < release
+    },
+  )
+
+  expect was_held
+  reply
+}
+
+test "a restriction that's still being saved when a temporary repair is recorded isn't eased" {
+  with_broken_rail(crew => {
+    ian = hire("Ian", :inspector)
+    placing = overtaken(
+      () => post_restriction(crew.inspector, 1, 29, 31, 5),
+      () => {
+        expect post_restriction(ian, 1, 29, 31, 1).int_at("id") == 3
+        _ = post_temporary(ian, 1, 25)
+      },
+    )
+
+    _ = post_approval(crew.supervisor, 1)
+    expect profile(crew, short_trip) == "29-31 at 5 #{placing.int_at("id")}"
+  })
+}
+
+test "a temporary repair that's overtaken by its defect's repair is refused" {
+  with_broken_rail(crew => {
+    ian = hire("Ian", :inspector)
+    recording =
+      overtaken(() => post_temporary(crew.inspector, 1, 10), () => { _ = post_repair(ian, 1) })
+    expect is_refused(recording, 409, "already_repaired") and statuses() == []
+  })
+}
+
+test "a temporary repair isn't superseded by an approval that came before it was saved" {
+  with_broken_rail(crew => {
+    other_crew = Crew { ..crew, inspector: hire("Ian", :inspector) }
+    recording = overtaken(
+      () => post_temporary(crew.inspector, 1, 10),
+      () => record_and_approve(other_crew, 25),
+    )
+    expect statuses() == ["holding", "pending"]
+
+    id = recording.int_at("id")
+    _ = post_approval(crew.supervisor, id)
+    expect profile(crew, short_trip) == "29-31 at 10 #1+{id}"
+  })
+}
+
+test "whatever fails, a withdrawal that's acknowledged has ended the easing" {
+  set_time_limit(5m)
+  with_broken_rail(crew => {
+    record_and_approve(crew, 10)
+    withdrawal = simulate(() => post_withdrawal(crew.inspector, 1))
+
+    is_withdrawn = statuses() == ["withdrawn"]
+    expect profile(crew, short_trip)
+      == if is_withdrawn { "29-31 at 0 #1" } else { "29-31 at 10 #1+1" }
+    if withdrawal.end is :status(200) { expect is_withdrawn }
   })
 }
