@@ -8,6 +8,7 @@ import time
 import urllib.error
 import urllib.request
 from concurrent.futures import ThreadPoolExecutor
+from datetime import datetime, timedelta, timezone
 from itertools import groupby
 
 ADMIN = "the-admin-token-for-this-script"
@@ -69,6 +70,28 @@ def check():
             statuses = pair.map(lambda copy: call(supervisor, path, {}, copy)[0], [0, 1])
             assert sorted(statuses) == [200, 409]
 
+    def record_temporary(restriction, mph):
+        expiry = datetime.now(timezone.utc) + timedelta(hours=24)
+        body = {"description": LONGEST_DESCRIPTION, "mph": mph, "expires_at": expiry.isoformat()}
+        recorded = must(inspector, f"/defects/{restriction['defect_id']}/temporary-repairs", body)
+        return f"/temporary-repairs/{recorded['id']}"
+
+    def race_to_approve(restriction):
+        """Returns the restriction with the limit that it should now have."""
+        paths = [record_temporary(restriction, mph) for mph in (400, 50)]
+        with ThreadPoolExecutor(2) as pair:
+            earlier, later = pair.map(lambda i: call(supervisor, paths[i] + "/approve", {}, i), [0, 1])
+        assert earlier[0] == 200 or json.loads(earlier[1])["code"] == "superseded", earlier
+        assert later[0] == 200, later
+        return {**restriction, "mph": max(restriction["mph"], 50)}
+
+    def race_to_withdraw(restriction):
+        path = record_temporary(restriction, 499)
+        with ThreadPoolExecutor(1) as other:
+            approval = other.submit(call, supervisor, path + "/approve", {}, 1)
+            withdrawn = must(inspector, path + "/withdraw", {})
+        assert approval.result()[0] == (200 if withdrawn["approved_by"] else 409)
+
     def check_speeds(standing):
         began = time.monotonic()
         segments = must(dispatcher, "/tracks/1/speeds")["segments"]
@@ -86,6 +109,9 @@ def check():
         check_speeds(placed)
         list(callers.map(race_to_lift, placed[:200]))
         check_speeds(placed[200:])
+        list(callers.map(race_to_withdraw, placed[200:400]))
+        eased = list(callers.map(race_to_approve, placed[-1000:]))
+        check_speeds(placed[200:-1000] + eased)
 
 
 servers = [
