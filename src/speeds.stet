@@ -153,7 +153,7 @@ fn Trip.route_on(self, track: Track) -> Route {
 }
 
 // They're in the order that they were placed, which settles ties. They're sorted here, since a
-// proof can't see an `order by`.
+// proof can't see an `order by`. With `exists` for the count, Postgres may read that whole table.
 fn find_in_force(edit tx: Tx, track_id: Int, span: Span, until: Moment) -> List<InForce> {
   claim if succeeds { briefing.is_in_order_placed(result) }
   claim if succeeds {
@@ -164,7 +164,9 @@ fn find_in_force(edit tx: Tx, track_id: Int, span: Span, until: Moment) -> List<
 
   var found = tx.all<InForce>("""
     select restriction.id, from_milepost, to_milepost, mph, defect_id,
-      defect.milepost as defect_milepost, defect.description as defect_description
+      defect.milepost as defect_milepost, defect.description as defect_description,
+      (select count(*) from {access.temporary_repairs()} where defect_id = defect.id) > 0
+        as defect_has_temporary_repair
     from {access.restrictions()} join {access.defects()} on defect.id = defect_id
     where restriction.track_id = {track_id}
       and lifted_at is null and (starts_at is null or starts_at <= {until})
@@ -172,7 +174,9 @@ fn find_in_force(edit tx: Tx, track_id: Int, span: Span, until: Moment) -> List<
     """)
   found.sort_by_int(restriction => restriction.id)
 
-  easings = temporary_repairs.find_easings(edit tx, found.map(restriction => restriction.defect_id))
+  // Most trips have none of these, and so need no second query.
+  defect_ids = found.filter(it => it.defect_has_temporary_repair).map(it => it.defect_id)
+  easings = temporary_repairs.find_easings(edit tx, defect_ids)
   ease(edit found, easings, until)
   found
 }

@@ -70,6 +70,8 @@ fn find(edit tx: Tx, id: Int) -> TemporaryRepair? {
 // A defect has at most one temporary repair that's holding, so a restriction has at most one
 // easing.
 pub fn find_easings(edit tx: Tx, defect_ids: [Int]) -> List<Easing> {
+  if defect_ids.is_empty() { return [] }
+
   of_defects = with_status(access.temporary_repairs().where("defect_id = any({defect_ids})"))
   tx.all<Easing>("""
     select unnest(restriction_ids) as restriction_id, id as temporary_repair_id, mph, expires_at
