@@ -1,6 +1,6 @@
 # Track Defect Restrictions
 
-An HTTP service on Postgres that tracks rail defects and overlapping speed restrictions, and works out the governing limit for every stretch of track. Inspectors log defects, place restrictions and record repairs. Supervisors lift restrictions. Dispatchers ask for the speed on each segment of a trip.
+An HTTP service on Postgres that tracks rail defects and overlapping speed restrictions, and works out the governing limit for every stretch of track. Inspectors log defects, place restrictions and record repairs, including temporary ones. Supervisors approve temporary repairs and lift restrictions. Dispatchers ask for the speed on each segment of a trip.
 
 ## Running it
 Postgres 14 or later has to be installed. This builds the server and runs it at http://127.0.0.1:8080, on a development database:
@@ -30,6 +30,10 @@ This needs curl and jq.
     # 60 mph to milepost 10, then 30 to 14.5, then 10 to 15.5, then 60
     api $DEE '/tracks/1/speeds?from_milepost=5&to_milepost=20'
 
+    # Joint bars raise that 10 to 25 for a day
+    api $IDA /defects/2/temporary-repairs "$(jq -n '{description: "joint bars", mph: 25, expires_at: (now + 86400 | todate)}')"
+    api $SAM /temporary-repairs/1/approve '{}'
+
     api $SAM /restrictions/2/lift '{}'    # refused, as not_repaired
     api $IDA /defects/2/repair '{"description": "rail replaced"}'
     api $SAM /restrictions/2/lift '{}'
@@ -41,7 +45,8 @@ A segment looks like this. Its `causes` cover it end to end, and are empty at no
 
     {"from_milepost": 14.500, "to_milepost": 15.500, "mph": 10, "causes": [
       {"from_milepost": 14.500, "to_milepost": 15.500, "restriction_id": 2,
-       "defect_id": 2, "defect_milepost": 14.800, "defect_description": "cracked rail"}]}
+       "defect_id": 2, "defect_milepost": 14.800, "defect_description": "cracked rail",
+       "temporary_repair_id": null, "eased_until": null}]}
 
 ## Routes
 Send `Authorization: Bearer TOKEN`. Every role can read, and each write is for one role.
@@ -61,6 +66,9 @@ Send `Authorization: Bearer TOKEN`. Every role can read, and each write is for o
 | `POST /defects/:id/restrictions` | inspector | `from_milepost`, `to_milepost`, `mph`, and optionally `starts_at` |
 | `POST /defects/:id/repair` | inspector | `description` |
 | `POST /restrictions/:id/lift` | supervisor | None |
+| `POST /defects/:id/temporary-repairs` | inspector | `description`, `mph` (at least 1), `expires_at` |
+| `POST /temporary-repairs/:id/approve` | supervisor | None |
+| `POST /temporary-repairs/:id/withdraw` | inspector | None |
 
 | Read | Optional query |
 |-|-|
@@ -68,6 +76,7 @@ Send `Authorization: Bearer TOKEN`. Every role can read, and each write is for o
 | `GET /tracks`, `/tracks/:id`, `/accounts`, `/accounts/:id` | |
 | `GET /defects`, `/defects/:id`, `/defects/:id/repair` | For the list, `track_id` and `repaired=true` or `false` |
 | `GET /restrictions`, `/restrictions/:id` | For the list, `track_id`, `defect_id` and `lifted=true` or `false` |
+| `GET /temporary-repairs`, `/temporary-repairs/:id` | For the list, `track_id`, `defect_id` and `status` |
 | `GET /healthz` | It needs no token, ignores its query, and doesn't check the database |
 
 - **Mileposts** are in miles, from 0 to 99999.999, with at most three decimal places. **Speeds** are whole mph up to 500, and a restriction of 0 stops trains.
@@ -81,37 +90,59 @@ Send `Authorization: Bearer TOKEN`. Every role can read, and each write is for o
 - **Anything else in a query or a body is refused,** and so is a blank filter. A route that takes no body accepts `{}`.
 - **A refusal** is JSON with an `error`, and often a `code` or a `field`. To retry a write safely, send an `Idempotency-Key` header.
 
+## Temporary repairs
+A temporary repair, such as joint bars on a broken rail, lets trains move until the real repair. The defect stays unrepaired, can get new restrictions, and needs its repair before any lift. Recording that repair doesn't end a temporary one.
+
+- **Recording** is refused with the first that applies of 400 `not_slower`, at or above the track's `highest_normal_mph`; 400 `bad_expiry`, unless `expires_at` is in the future, by 720 hours at most; and 409 `already_repaired`.
+- **The record** has the three fields sent, `id`, `defect_id`, `recorded_by`, `recorded_at`, `approved_by`, `approved_at`, `withdrawn_by`, `withdrawn_at` (null until done) and `status`, which is the first of these that applies.
+
+| Status | When | Approving gets | Withdrawing gets |
+|-|-|-|-|
+| `withdrawn` | Any inspector has withdrawn it | 409 `withdrawn` | 409 `withdrawn` |
+| `superseded` | One that was recorded later for its defect has ever been approved | 409 `superseded` | 409 `superseded` |
+| `expired` | From `expires_at` on | 409 `expired` | 409 `expired` |
+| `holding` | It's approved | 409 `already_approved` | 200 |
+| `pending` | Otherwise | 200 | 200 |
+
+- **While it's holding, it eases** those of its own defect's restrictions that were already saved when it was recorded, including scheduled ones. An eased restriction's *limit* is the higher of its own `mph` and the temporary repair's. Speeds, segments, causes and ties all go by that limit, and the restriction's record doesn't change.
+- **A trip counts an easing** only if `expires_at` is later than the reply's `until`. So dispatchers should give the arrival time, or an easing may expire while the train is on its way.
+- **A cause** has the `temporary_repair_id`, and its expiry as `eased_until`, if that raised the restriction's limit for this trip. Otherwise both are null.
+
 ## What's proved, checked and tested
-**Proved of every answer that the speeds handler returns,** given the track and the restrictions that the database gave it (`is_right` in src/briefing.stet, and the claims in src/speeds.stet):
-- No segment is faster than the normal speed, or than any of those restrictions that overlaps it.
+**Proved of every answer that the speeds handler returns,** given the track, the restrictions and the easings that the database gave it (`is_right` in src/briefing.stet, and the claims in src/speeds.stet):
+- No segment is faster than the normal speed, or than the limit of any of those restrictions that overlaps it.
+- A segment is faster than such a restriction's own `mph` only under an easing that was found for that restriction, and expires after the reply's `until`. It's then no faster than that easing's `mph`. A restriction for which such an easing was found is always given one.
 - The segments run from the trip's start to its end, in the direction of travel, and neighbors never have the same speed.
-- A slower segment's causes cover it end to end, in that direction too. Each names a restriction of exactly that speed on all of that ground, with its defect's id, milepost and description. So normal speed applies wherever none is lower.
-- Where equal restrictions overlap, the one that was placed first (the lowest id) is named.
+- A slower segment's causes cover it end to end, in that direction too. Each names a restriction of exactly that limit on all of that ground, with its defect's id, milepost and description. So normal speed applies wherever none is lower.
+- A cause names a temporary repair and its expiry exactly when that raised its restriction's limit.
+- Where restrictions with equal limits overlap, the one that was placed first (the lowest id) is named.
 - The restrictions were looked up for that track and that ground, up to the later of `until` and the reply's `as_of`.
 
-The proof stops at the SQL on one side and at the JSON on the other. That the query finds just the restrictions in force, each with its own defect, is only tested. So are reading the request, writing the JSON, that `as_of` is the present, and that a valid request gets an answer at all.
+The proof stops at the SQL on one side and at the JSON on the other. That the query finds just the restrictions in force, each with its own defect, is only tested. So is finding the easings: that each is of a holding temporary repair, of the restriction's own defect, and recorded after it, and that none is missed. So are reading the request, writing the JSON, that `as_of` is the present, and that a valid request gets an answer at all.
 
 **Also proved:**
 - Working out the segments always ends, and never panics, though it can run out of memory (see below).
 - A trip's mileposts are accepted exactly when they differ and are both on the track.
 - A restriction passes its input check exactly when it has a length, lies on its track, reaches its defect and is below the track's `highest_normal_mph`. No route can place one unless that check has passed in the same transaction. That it saves the values that it checked is only tested.
+- A temporary repair passes its input check exactly when it's below the track's `highest_normal_mph`, and expires after the time that the check is given, by 720 hours at most. That the route makes this check, at the present time, is only tested.
 - A signed-in caller is admitted as an inspector or a supervisor exactly when they have that role and their token passes a second check, in the write's own transaction. It's under their own id. Finding the account for a token, and that check's SQL, are only tested.
 
 **Checked by the database at run time,** whichever program writes, unless that program drops or disables the rules:
-- A lifted restriction's defect has a repair, and a repaired defect gets no new restriction.
-- A new restriction's `starts_at` is at most 2,160 hours after its `placed_at`.
+- A lifted restriction's defect has a repair, and a repaired defect gets no new restriction or temporary repair.
+- A new restriction's `starts_at` is at most 2,160 hours after its `placed_at`, and a temporary repair expires within 720 hours after its `recorded_at`.
 - A new track's name matches no other track's.
-- No account, track, defect, repair or restriction is deleted or truncated.
+- No account, track, defect, repair, temporary repair or restriction is deleted or truncated.
 - No defect, repair or restriction is updated, apart from one lift of a restriction. An account's name and role never change, and nor do a track's name and extent.
+- A temporary repair changes only by one approval and one withdrawal, and never after its withdrawal.
 - A track's `highest_normal_mph` rises with its normal speed, and nothing else changes it.
-- A new defect, restriction or repair names an inspector, and a new lift names a supervisor.
+- A new defect, restriction, repair, temporary repair or withdrawal names an inspector, and a new lift or approval names a supervisor.
 
-The database doesn't know who is calling. That a defect, restriction, repair or lift names the caller is **checked on every call** by this server, in src/access.stet.
+The database doesn't know who is calling. That each of those names the caller is **checked on every call** by this server, in src/access.stet.
 
-**Only tested,** besides the above: who may call each route, that a lift leaves the other restrictions in force, that every route refuses what it doesn't read, that text is saved exactly as it was sent, that a start within 90 days and a name that matches no other are accepted, the order of refusals, and that no reply depends on someone else's token.
-- The server is compared with a stretch-by-stretch model, through placings, repairs, lifts, changes of normal speed, passing time and restarts.
+**Only tested,** besides the above: who may call each route, that a lift leaves the other restrictions in force, a temporary repair's status and what that refuses, that every route refuses what it doesn't read, that text is saved exactly as it was sent, that a start within 90 days and a name that matches no other are accepted, the order of refusals, and that no reply depends on someone else's token.
+- The server is compared with a stretch-by-stretch model, through placings, repairs, lifts, temporary repairs, approvals, withdrawals, changes of normal speed, passing time and restarts.
 - Generated cases try histories of normal speeds, starts in any time zone, and spellings of tracks' names.
-- Other tests race two lifts, two matching names, a placing against its defect's repair, each record's write against the end of its token, and writes against a dispatcher's reads. They also try crashes, a lost database, generated requests, and upgrades from earlier releases' tables, including ones with matching names and a distant start.
-- A script runs two real servers with 5,000 restrictions on one track.
+- Other tests race two lifts, two matching names, two approvals, an approval against a withdrawal, a placing against a temporary repair, either of those against its defect's repair, each record's write against the end of its token, and writes against a dispatcher's reads. They also try crashes, a lost database, generated requests, and upgrades from earlier releases' tables, including ones with matching names and a distant start.
+- A script runs two real servers with 5,000 restrictions on one track, and races approvals and withdrawals between them.
 
-The work for a trip grows with the square of the unlifted restrictions on it. With the longest descriptions, 10,000 took about a second, and 20,000 nested ones ran out of memory and got a 507. With short descriptions, 40,000 took 8 s, and 100,000 got a 504 after 30 s. Such a trip has to be asked for in parts. Other requests were still answered within 0.1 s.
+The work for a trip grows with the square of the unlifted restrictions on it. With the longest descriptions, 10,000 took about a second, and 20,000 nested ones ran out of memory and got a 507. With short descriptions, 40,000 took 8 s, and 100,000 got a 504 after 30 s. Such a trip has to be asked for in parts. Other requests were still answered within 0.1 s. Easing 10,000 nested restrictions took 0.4 s with five temporary repairs on record for each, and 1.5 s when they all shared one defect that had 1,000.
