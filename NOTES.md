@@ -1,7 +1,7 @@
 # Notes
 
 ## Open questions about the spec
-- **Should recording a slower temporary repair end a faster one that's holding?** It doesn't, since only an approval supersedes. If T holds at 25 and an inspector records U at 10, trains are given 25 until a supervisor approves U. To slow them at once, the inspector has to withdraw T or place a restriction.
+- **What should lifting a stretch do with a restriction whose defect has no recorded repair?** The ticket lifts all that lie within the stretch, but SPEC.md and rule 4 forbid lifting that one. So it's left unlifted and shown in `remaining`, the others are lifted, and the reply is 200. The other choice is to refuse the whole call, but then one unrepaired defect would keep trains slow over all the finished work.
 
 ## Rules that must always hold
 1. A train is never given more than the present normal speed, or than the limit of any restriction in force on that ground, whatever the normal speed was when it was placed. A restriction's limit is its `mph`, or while it's eased, the higher of that and the temporary repair's. Every rule about speeds, segments, causes and ties goes by that limit.
@@ -16,13 +16,17 @@
 10. No new track's name matches another track's. README.md says which names match.
 11. A train is given more than the `mph` of a restriction in force only under a temporary repair of that defect, recorded after the restriction, approved by a supervisor, and holding through the trip's `until`. Even then it's never given more than that temporary repair's `mph`.
 12. A temporary repair, and who recorded, approved and withdrew it, is never lost or rewritten. One that's withdrawn or superseded never holds again.
+13. Lifting a stretch never changes a speed outside it.
+14. The lifts of one call are saved together or not at all, and no reply shows only some of them as done.
+15. A stretch's `lifted` names exactly what that call lifted, even when other lifts are sent at the same time.
 
 ## Other rules
 - A defect has to be on its track, which includes both ends.
 - A restriction has to lie on its defect's track, and reach the defect's milepost (either end will do).
-- A defect can have several restrictions, and each is lifted by itself. It has one repair, and recording that changes no speed.
+- A defect can have several restrictions, and lifting one doesn't lift the others. It has one repair, and recording that changes no speed.
 - A repaired defect gets no new restriction, so the inspector logs a new defect. If a restriction and the repair are sent at once, the restriction is saved before the repair, or refused.
 - Even a mistaken restriction, or one that hasn't started, needs a recorded repair before it's lifted. The inspector records one that says what happened.
+- A placing or a repair that's saved while a stretch is being lifted may count as coming after that call. The new restriction is then in neither list, and the newly repaired one is in `remaining`.
 - A `starts_at` that has passed means at once, and is stored as null. A restriction never expires.
 - `starts_too_late` comes after a placing's other 400s, and before `already_repaired`.
 - A restriction that was saved before rule 9 keeps its start, however distant, and is lifted like any other. A start after the year 9999 in UTC is shown as `+010000-…`, which isn't RFC 3339.
