@@ -93,6 +93,8 @@ Send `Authorization: Bearer TOKEN`. Every role can read, and each write is for o
 ## Temporary repairs
 A temporary repair, such as joint bars on a broken rail, lets trains move until the real repair. The defect stays unrepaired, can get new restrictions, and needs its repair before any lift. Recording that repair doesn't end a temporary one.
 
+**Inspectors: recording a slower temporary repair doesn't end a faster one that's holding. To slow trains at once, withdraw the faster one or place a restriction.** If one holds at 25 mph and you only record another at 10, trains are still given 25 while yours waits for a supervisor's approval.
+
 - **Recording** is refused with the first that applies of 400 `not_slower`, at or above the track's `highest_normal_mph`; 400 `bad_expiry`, unless `expires_at` is in the future, by 720 hours at most; and 409 `already_repaired`.
 - **The record** has the three fields sent, `id`, `defect_id`, `recorded_by`, `recorded_at`, `approved_by`, `approved_at`, `withdrawn_by`, `withdrawn_at` (null until done) and `status`, which is the first of these that applies.
 

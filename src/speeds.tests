@@ -418,6 +418,19 @@ test "withdrawing a pending temporary repair leaves the one that's holding" {
   })
 }
 
+test "recording a slower temporary repair slows no train, but a withdrawal or a placing does" {
+  with_broken_rail(crew => {
+    record_and_approve(crew, 25)
+    expect post_temporary(crew.inspector, 1, 10).status() == 201
+    expect profile(crew, short_trip) == "29-31 at 25 #1+1"
+
+    _ = post_restriction(crew.inspector, 1, 29, 31, 10)
+    expect profile(crew, short_trip) == "29-31 at 10 #2"
+    _ = post_withdrawal(crew.inspector, 1)
+    expect profile(crew, short_trip) == "29-31 at 0 #1"
+  })
+}
+
 test "a withdrawal that races the approval always ends the temporary repair" {
   set_time_limit(120s)
   head_start = 10ms * each(-1..=1)
