@@ -15,6 +15,7 @@ import ./values { Milepost, Mph, Paging }
 pub fn add_routes(edit router: http.Router<Bearer>) {
   router.change("POST /defects/:defect_id/restrictions", place)
   router.change("POST /restrictions/:id/lift", lift)
+  router.change("POST /tracks/:track_id/lift", lift_stretch)
   router.read("GET /restrictions", list_restrictions)
   router.read("GET /restrictions/:id", show_restriction)
 }
@@ -116,6 +117,45 @@ fn lift(supervisor: Supervisor, edit tx: Tx, id: Int) -> Restriction {
       "update {rows} set lifted_by = {supervisor.id}, lifted_at = now() where id = {id} returning *"
     )
   )
+}
+
+data Stretch is Json { from_milepost: Milepost, to_milepost: Milepost }
+
+fn Stretch.check_is_on(self, track: Track) {
+  claim succeeds == (track.from_milepost <= @from_milepost < @to_milepost <= track.to_milepost)
+
+  values.check_range(@from_milepost, @to_milepost)
+  track.check_has(@from_milepost)
+  track.check_has(@to_milepost)
+}
+
+data LiftReport is Json { lifted: List<Restriction>, remaining: List<Restriction> }
+
+// A restriction whose defect has no recorded repair remains, even if it lies within the stretch.
+fn lift_stretch(
+  supervisor: Supervisor,
+  edit tx: Tx,
+  track_id: Int,
+  stretch: Stretch,
+) -> LiftReport {
+  stretch.check_is_on(error.found(tx.find<Track>(access.tracks(), track_id)))
+  var lifted = tx.execute_all<Restriction>("""
+    update {access.restrictions_to_lift(supervisor)}
+    set lifted_by = {supervisor.id}, lifted_at = now()
+    where track_id = {track_id} and lifted_at is null
+      and {stretch.from_milepost} <= from_milepost and to_milepost <= {stretch.to_milepost}
+      and exists (select 1 from {access.repairs()} where repair.defect_id = restriction.defect_id)
+    returning *
+    """)
+  lifted.sort_by_int(restriction => restriction.id)
+
+  remaining = tx.all<Restriction>("""
+    select * from {access.restrictions()}
+    where track_id = {track_id} and lifted_at is null
+      and from_milepost < {stretch.to_milepost} and {stretch.from_milepost} < to_milepost
+    order by id
+    """)
+  LiftReport { lifted, remaining }
 }
 
 pub data Filter { track_id: Int? = none, defect_id: Int? = none, lifted: Bool? = none }

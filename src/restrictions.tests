@@ -2,7 +2,8 @@ import tasks
 import server/scenarios { kill, start }
 import ./scenes {
   admin, from_now, hire, is_refused, listed, patch_normal, post_defect, post_lift, post_repair,
-  post_restriction, post_track, with_crew, with_defect, with_token,
+  post_restriction, post_track, with_crew, with_defect, with_token, outcome, post_stretch,
+  with_work_done,
 }
 import ./values { Miles }
 
@@ -213,5 +214,67 @@ test "a request to lift a restriction later, or in part, doesn't lift all of it 
     reply = crew.supervisor.post("/restrictions/1/lift{query}", body)
     expect is_refused(reply, 400, "unknown_name") and reply.text_at("field") == field
     expect listed("/restrictions?lifted=false") == [1]
+  })
+}
+
+// ## Lifting a stretch
+
+test "a stretch's lifts are recorded under the caller at one time, and outlast a restart" {
+  with_work_done(crew => {
+    reply = post_stretch(crew.supervisor, 10, 20)
+    expect outcome(reply) == ([1, 2], [3])
+    for at in ["lifted.0", "lifted.1"] {
+      expect reply.int_at("{at}.lifted_by") == 3 and reply.int_at("{at}.placed_by") == 2
+    }
+
+    expect reply.text_at("lifted.0.lifted_at") == reply.text_at("lifted.1.lifted_at")
+
+    kill()
+    start([])
+    for (id, at) in [(1, "lifted.0"), (2, "lifted.1"), (3, "remaining.0")] {
+      expect crew.dispatcher.get("/restrictions/{id}").body == reply.json_at(at)
+    }
+
+    expect is_refused(post_lift(crew.supervisor, 1), 409, "already_lifted")
+  })
+}
+
+test "lifting a stretch keeps the record of an earlier lift, and may have nothing to lift" {
+  with_work_done(crew => {
+    sue = hire("Sue", :supervisor)
+    earlier = post_lift(crew.supervisor, 1)
+    reply = post_stretch(sue, 10, 20)
+    expect outcome(reply) == ([2], [3]) and reply.int_at("lifted.0.lifted_by") == 5
+    expect crew.dispatcher.get("/restrictions/1").body == earlier.body
+    expect outcome(post_stretch(sue, 10, 20)) == ([], [3])
+  })
+}
+
+test "only a supervisor lifts a stretch, which has to have a length and lie on its track" {
+  with_work_done(crew => {
+    for other in [crew.inspector, crew.dispatcher, admin()] {
+      expect post_stretch(other, 10, 20).status() == 403
+    }
+
+    sam = crew.supervisor
+    expect post_stretch(sam, 10, 20, 999).status() == 404
+    expect post_stretch(sam, 20, 10, 999).status() == 404
+    mistakes = [
+      (`{"from_milepost":10}`, "to_milepost"),
+      (`{"to_milepost":20}`, "from_milepost"),
+      (`{"from_milepost":10,"to_milepost":20,"dry_run":true}`, "dry_run"),
+    ]
+    for (body, field) in mistakes {
+      reply = sam.post("/tracks/1/lift", body)
+      expect reply.status() == 400 and reply.text_at("field") == field
+    }
+
+    expect is_refused(post_stretch(sam, 20, 10), 400, "empty_range")
+    expect is_refused(post_stretch(sam, 10, 10), 400, "empty_range")
+    expect is_refused(post_stretch(sam, 60, 10), 400, "empty_range")
+    expect is_refused(post_stretch(sam, 10, 50.001), 400, "off_track")
+    branch_id = post_track("Branch", 10, 20).int_at("id")
+    expect is_refused(post_stretch(sam, 9.999, 20, branch_id), 400, "off_track")
+    expect listed("/restrictions?lifted=false") == [1, 2, 3]
   })
 }

@@ -13,6 +13,7 @@ pub const writes: List<(Role, Text, Text, Text)> = [
   (:admin, "PATCH", "/tracks/1", `{"normal_mph":50}`),
   (:inspector, "POST", "/tracks/1/defects", `{"milepost":5,"description":"cracked rail"}`),
   (:inspector, "POST", "/defects/1/restrictions", `{"from_milepost":4,"to_milepost":6,"mph":10}`),
+  (:inspector, "POST", "/defects/1/restrictions", `{"from_milepost":3,"to_milepost":7,"mph":30}`),
   (
     :inspector,
     "POST",
@@ -23,6 +24,7 @@ pub const writes: List<(Role, Text, Text, Text)> = [
   (:inspector, "POST", "/temporary-repairs/1/withdraw", ""),
   (:inspector, "POST", "/defects/1/repair", `{"description":"rail replaced"}`),
   (:supervisor, "POST", "/restrictions/1/lift", ""),
+  (:supervisor, "POST", "/tracks/1/lift", `{"from_milepost":0,"to_milepost":9}`),
 ]
 
 // These work after the writes.

@@ -92,15 +92,32 @@ pub fn with_defect(scene: fn(Crew)) {
   })
 }
 
+// Here track 1 runs from milepost 0 to 50 at 60 mph, and has three repaired defects. Restriction 1
+// is from 10 to 12, restriction 2 from 13 to 15, and restriction 3 from 14 to 22.
+pub fn with_work_done(scene: fn(Crew)) {
+  with_server(() => {
+    _ = post_track("Main 1", 0, 50)
+    crew = hire_crew()
+    ida = crew.inspector
+    _ = (post_defect(ida, 11), post_restriction(ida, 1, 10, 12, 25), post_repair(ida, 1))
+    _ = (post_defect(ida, 14), post_restriction(ida, 2, 13, 15, 10), post_repair(ida, 2))
+    _ = (post_defect(ida, 19), post_restriction(ida, 3, 14, 22, 40), post_repair(ida, 3))
+    scene(crew)
+  })
+}
+
 pub fn post_defect(by: TestClient, milepost: Miles, track_id: Int = 1) -> Reply {
   body = json.object().put("milepost", milepost).put("description", "cracked rail").finish()
   by.post("/tracks/{track_id}/defects", body)
 }
 
 // The ids on a list's first page.
-pub fn listed(path: Str) -> List<Int> {
-  page = admin().get(path)
-  List.filled_by(page.int_at("items.size"), i => page.int_at("items.{i}.id"))
+pub fn listed(path: Str) -> List<Int> { ids_at(admin().get(path), "items") }
+
+data Record is json.Json { id: Int }
+
+fn ids_at(reply: Reply, list: Str) -> List<Int> {
+  json.decode<List<Record>>(reply.json_at(list)).map(record => record.id)
 }
 
 // A time that's this far ahead, as it's written in a zone that's so many hours east of UTC.
@@ -126,6 +143,16 @@ pub fn post_repair(by: TestClient, defect_id: Int) -> Reply {
 }
 
 pub fn post_lift(by: TestClient, id: Int) -> Reply { by.post("/restrictions/{id}/lift", "") }
+
+pub fn post_stretch(by: TestClient, from: Miles, to: Miles, track_id: Int = 1) -> Reply {
+  by.post("/tracks/{track_id}/lift", range(from, to).finish())
+}
+
+// The ids in a reply's `lifted`, and those in its `remaining`.
+pub fn outcome(reply: Reply) -> (List<Int>, List<Int>) {
+  expect reply.status() == 200
+  (ids_at(reply, "lifted"), ids_at(reply, "remaining"))
+}
 
 // By default it expires in 24 hours.
 pub fn post_temporary(by: TestClient, defect_id: Int, mph: Int, expires_at: Str? = none) -> Reply {

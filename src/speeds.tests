@@ -3,7 +3,7 @@ import server/scenarios { kill, move_clock, set_peer, start, wait }
 import ./scenes {
   Crew, admin, from_now, hire, is_refused, listed, lock_until, patch_normal, post_approval,
   post_defect, post_lift, post_repair, post_restriction, post_temporary, post_track,
-  post_withdrawal, statuses, with_crew, with_defect,
+  post_withdrawal, statuses, with_crew, with_defect, outcome, post_stretch, with_work_done,
 }
 import ./values { Miles, NormalMph }
 
@@ -548,5 +548,65 @@ test "whatever fails, a withdrawal that's acknowledged has ended the easing" {
     expect profile(crew, short_trip)
       == if is_withdrawn { "29-31 at 0 #1" } else { "29-31 at 10 #1+1" }
     if withdrawal.end is :status(200) { expect is_withdrawn }
+  })
+}
+
+// ## Lifting a stretch
+
+test "a restriction that reaches outside a lifted stretch goes on slowing trains over all of it" {
+  with_work_done(crew => {
+    _ = post_stretch(crew.supervisor, 10, 20)
+    kill()
+    start([])
+    expect profile(crew, "?from_milepost=5&to_milepost=25")
+      == "5-14 at 60, 14-22 at 40 #3, 22-25 at 60"
+  })
+}
+
+test "a stretch includes its ends, and nothing beyond them or on another track" {
+  with_work_done(crew => {
+    (ida, sam) = (crew.inspector, crew.supervisor)
+    _ = post_track("Main 2", 0, 50)
+    _ = (post_defect(ida, 11, 2), post_restriction(ida, 4, 10, 12, 25), post_repair(ida, 4))
+    expect outcome(post_stretch(sam, 10.001, 15)) == ([2], [1, 3])
+    expect outcome(post_stretch(sam, 12, 14)) == ([], [])
+    expect outcome(post_stretch(sam, 14, 21.999)) == ([], [3])
+    expect outcome(post_stretch(sam, 0, 50)) == ([1, 3], [])
+    expect profile(crew) == "0-50 at 60"
+    expect crew.dispatcher.get("/tracks/2/speeds").int_at("segments.1.causes.0.restriction_id") == 4
+  })
+}
+
+test "a stretch's scheduled and eased restrictions are lifted, and its temporary repair holds" {
+  with_work_done(crew => {
+    (ida, sam) = (crew.inspector, crew.supervisor)
+    _ = (post_defect(ida, 30), post_restriction(ida, 4, 29, 31, 0))
+    _ = post_restriction(ida, 4, 28, 32, 5, from_now(2h))
+    _ = post_restriction(ida, 4, 29.5, 35, 5, from_now(2h))
+    _ = (post_temporary(ida, 4, 10), post_approval(sam, 1), post_repair(ida, 4))
+
+    reply = post_stretch(sam, 28, 32)
+    expect outcome(reply) == ([4, 5], [6]) and reply.int_at("remaining.0.mph") == 5
+    expect statuses() == ["holding"]
+    expect profile(crew, "?from_milepost=28&to_milepost=36&until={from_now(3h).percent_encode()}")
+      == "28-29.5 at 60, 29.5-35 at 10 #6+1, 35-36 at 60"
+  })
+}
+
+test "an unrepaired defect within a lifted stretch still slows trains, and is reported" {
+  has_temporary_repair = each(false, true)
+  with_work_done(crew => {
+    (ida, sam) = (crew.inspector, crew.supervisor)
+    slow(crew, 11, 12, 0)
+    if has_temporary_repair { _ = (post_temporary(ida, 4, 10), post_approval(sam, 1)) }
+
+    trip = "?from_milepost=11&to_milepost=12"
+    expect outcome(post_stretch(sam, 10, 20)) == ([1, 2], [3, 4])
+    expect profile(crew, trip)
+      == if has_temporary_repair { "11-12 at 10 #4+1" } else { "11-12 at 0 #4" }
+
+    _ = post_repair(ida, 4)
+    expect outcome(post_stretch(sam, 10, 20)) == ([4], [3])
+    expect profile(crew, trip) == "11-12 at 60"
   })
 }
