@@ -4,7 +4,7 @@ import time
 import server/scenarios { Reply, kill, move_clock, start }
 import ./scenes {
   Crew, is_refused, patch_normal, post_approval, post_lift, post_repair, post_restriction,
-  post_temporary, post_track, post_withdrawal, statuses, with_crew,
+  post_temporary, post_track, post_withdrawal, statuses, with_crew, outcome, post_stretch,
 }
 import ./values { Miles }
 
@@ -46,11 +46,16 @@ const temporary_speeds: List<Int> = [10, 15, 20, 60]
 
 data Bars { defect: Pick, speed: LimitChoice, extra_hours: Choice }
 
+// A stretch to lift, once the defects in `repairs` have had their repairs sent.
+type Picks = List<Pick> where it.size <= 3
+data Work { track: Choice, from: Post, to: Post, repairs: Picks } where from < to
+
 type Action =
   | place(Order)
   | repair(Pick)
   | lift(Pick)
   | repair_and_lift(Pick)
+  | lift_stretch(Work)
   | record(Bars)
   | record_and_approve(Bars)
   | approve(Pick)
@@ -61,7 +66,7 @@ type Action =
 
 // Each run begins with some restrictions, so that most of its actions have something to change.
 type Orders = List<Order> where 2 <= it.size <= 5
-type Actions = List<Action> where it.size <= 20
+type Actions = List<Action> where it.size <= 22
 
 data Defect { id: Int, track_id: Int, post: Post, is_repaired: Bool = false }
 data Placed { id: Int, order: Order, defect_at: Size, start_hour: Int, is_lifted: Bool = false }
@@ -182,6 +187,38 @@ fn Model.lift(edit self, crew: Crew, at: Size) {
   if may_lift { @placed[at].is_lifted = true }
 }
 
+fn Model.lift_stretch(edit self, crew: Crew, work: Work) {
+  for pick in work.repairs { @repair(crew, pick % @defects.size) }
+
+  (track_id, worked_on) = (track_ids[work.track], stretches_between(work.from, work.to))
+  var lifted = List<Int>(), remaining = List<Int>()
+  for edit placed in @placed {
+    defect = @defects[placed.defect_at]
+    if placed.is_lifted or defect.track_id != track_id { continue }
+
+    covered = stretches_between(placed.order.from, placed.order.to)
+    if defect.is_repaired and covered.all(stretch => worked_on.has(stretch)) {
+      placed.is_lifted = true
+      lifted.push(placed.id)
+    } else if covered.any(stretch => worked_on.has(stretch)) {
+      remaining.push(placed.id)
+    }
+  }
+
+  before = served_speeds(crew)
+  reply = post_stretch(crew.supervisor, mileposts[work.from], mileposts[work.to], track_id)
+  expect outcome(reply) == (lifted, remaining)
+
+  // Whatever was lifted, no speed changes outside the stretch, or for an unrepaired defect.
+  for stretch, speed in served_speeds(crew) {
+    if speed == before[stretch] { continue }
+
+    expect track_id == 1 and worked_on.has(stretch)
+    expect before[stretch].blame is some(blame)
+      and crew.dispatcher.get("/defects/{blame.defect_id}/repair").status() == 200
+  }
+}
+
 // Returns whether it was recorded.
 fn Model.record(edit self, crew: Crew, bars: Bars) -> Bool {
   defect_at = bars.defect % @defects.size
@@ -235,6 +272,7 @@ fn Model.act(edit self, crew: Crew, action: Action) {
       @repair(crew, @placed[at].defect_at)
       @lift(crew, at)
     }
+    :lift_stretch(work) => @lift_stretch(crew, work)
     :record(bars) => _ = @record(crew, bars)
     :record_and_approve(bars) => if @record(crew, bars) { @approve(crew, @temporaries.size - 1) }
     :approve(_) | :withdraw(_) if @temporaries.is_empty() => {}
@@ -297,6 +335,12 @@ fn speeds_in(reply: Reply, segment: Str) -> List<StretchSpeed> {
 
   expect speeds.map(speed => speed.stretch) == stretches
   speeds
+}
+
+// What the server gives now, for each stretch of track 1.
+fn served_speeds(crew: Crew) -> List<StretchSpeed> {
+  reply = crew.dispatcher.get("/tracks/1/speeds")
+  List.filled_by(reply.int_at("segments.size"), i => speeds_in(reply, "segments.{i}")).join([])
 }
 
 fn Model.check_trip(self, crew: Crew, trip: Trip) {
