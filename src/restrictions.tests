@@ -278,3 +278,57 @@ test "only a supervisor lifts a stretch, which has to have a length and lie on i
     expect listed("/restrictions?lifted=false") == [1, 2, 3]
   })
 }
+
+test "of two supervisors who lift a crowded stretch at once, one lifts all of it" {
+  set_time_limit(120s)
+  with_work_done(crew => {
+    (ida, sue) = (crew.inspector, hire("Sue", :supervisor))
+    ids = List.filled_by(150, i => i + 4)
+    for id in ids {
+      _ = (post_defect(ida, 42), post_restriction(ida, id, 41, 43, 10), post_repair(ida, id))
+    }
+
+    path = "/restrictions?track_id=1&lifted=true"
+    (by_sam, by_sue, page_sizes) = tasks.all(
+      () => outcome(post_stretch(crew.supervisor, 40, 45)),
+      () => outcome(post_stretch(sue, 40, 45)),
+      () => List.filled_by(30, _ => crew.dispatcher.get(path).int_at("items.size")),
+    )
+
+    expect (by_sam, by_sue) == ((ids, []), ([], [])) or (by_sam, by_sue) == (([], []), (ids, []))
+    expect Set.of(page_sizes) == Set.of([0, 100])
+  })
+}
+
+test "when lifts race, each restriction is in the reply of just the supervisor on its record" {
+  set_time_limit(120s)
+  with_work_done(crew => {
+    (sue, sid) = (hire("Sue", :supervisor), hire("Sid", :supervisor))
+    (by_sam, by_sue, by_sid) = simulate(
+      only: [],
+      () => tasks.all(
+        () => post_stretch(crew.supervisor, 10, 20),
+        () => post_stretch(sue, 13, 22),
+        () => post_lift(sid, 2),
+      ),
+    )
+
+    expect by_sid.status() == 200 or is_refused(by_sid, 409, "already_lifted")
+    lifters = [1, 2, 3].map(id => crew.dispatcher.get("/restrictions/{id}").int_at("lifted_by"))
+    expect outcome(by_sam).0 == [1, 2, 3].filter(id => lifters[id - 1] == 3)
+    expect outcome(by_sue) == ([1, 2, 3].filter(id => lifters[id - 1] == 5), [])
+    expect (by_sid.status() == 200) == (lifters[1] == 6)
+  })
+}
+
+test "whatever fails, a stretch's lifts are saved together or not at all, and a retry names them" {
+  set_time_limit(5m)
+  with_work_done(crew => {
+    sam = crew.supervisor.with_header("idempotency-key", "k")
+    lifting = simulate(() => post_stretch(sam, 10, 20))
+
+    lifted = listed("/restrictions?lifted=true")
+    expect lifted == [1, 2] or (lifted == [] and lifting.end is not :status(200))
+    expect outcome(post_stretch(sam, 10, 20)) == ([1, 2], [3])
+  })
+}

@@ -1,3 +1,4 @@
+import sql
 import tasks
 import server/scenarios { kill, move_clock, set_peer, start, wait }
 import ./scenes {
@@ -608,5 +609,31 @@ test "an unrepaired defect within a lifted stretch still slows trains, and is re
     _ = post_repair(ida, 4)
     expect outcome(post_stretch(sam, 10, 20)) == ([4], [3])
     expect profile(crew, trip) == "11-12 at 60"
+  })
+}
+
+test "while a stretch's lift is held up, a dispatcher sees none of it, and a new finding stays" {
+  lock: Sql = each(
+    "select 1 from restriction where id = 1 for update",
+    "select 1 from restriction where id = 2 for update",
+  )
+  with_work_done(crew => {
+    (before, release) = (profile(crew), Clock.now() + 1s)
+    (was_held, lifting, _) = tasks.all(
+      () => lock_until(lock, release),
+      () => {
+        wait(100ms)
+        post_stretch(crew.supervisor, 10, 20)
+      },
+      () => {
+        wait(300ms)
+        expect profile(crew) == before and listed("/restrictions?lifted=true") == []
+        slow(crew, 11, 12, 0)
+        expect Clock.now() < release
+      },
+    )
+
+    expect was_held and outcome(lifting).0 == [1, 2]
+    expect profile(crew) == "0-11 at 60, 11-12 at 0 #4, 12-14 at 60, 14-22 at 40 #3, 22-50 at 60"
   })
 }

@@ -1,6 +1,7 @@
 #!/usr/bin/env python3
 """Runs two copies of the built server on one database. Many callers write at once, and then a
-dispatcher asks for a track with far more restrictions than a real one has."""
+dispatcher asks for a track with far more restrictions than a real one has. Last, nearly all of
+them are lifted in one call."""
 import json
 import os
 import subprocess
@@ -63,8 +64,11 @@ def check():
         order = {"from_milepost": i, "to_milepost": miles - i, "mph": 499 - i * 499 // COUNT}
         return must(inspector, f"/defects/{defect['id']}/restrictions", order, i)
 
-    def race_to_lift(restriction):
+    def repair(restriction):
         must(inspector, f"/defects/{restriction['defect_id']}/repair", {"description": "welded"})
+
+    def race_to_lift(restriction):
+        repair(restriction)
         path = f"/restrictions/{restriction['id']}/lift"
         with ThreadPoolExecutor(2) as pair:
             statuses = pair.map(lambda copy: call(supervisor, path, {}, copy)[0], [0, 1])
@@ -92,6 +96,34 @@ def check():
             withdrawn = must(inspector, path + "/withdraw", {})
         assert approval.result()[0] == (200 if withdrawn["approved_by"] else 409)
 
+    def race_to_lift_track(repaired, unrepaired):
+        """Both servers lift the whole track, while a few of its restrictions are lifted by id."""
+        def ids(restrictions):
+            return [each["id"] for each in restrictions]
+
+        def lift_one(restriction):
+            return call(supervisor, f"/restrictions/{restriction['id']}/lift", {}, restriction["id"])
+
+        def first_unlifted():
+            return ids(must(dispatcher, "/restrictions?lifted=false")["items"])
+
+        began, before = time.monotonic(), first_unlifted()
+        track, left = {"from_milepost": 0, "to_milepost": miles}, sorted(ids(unrepaired))
+        with ThreadPoolExecutor(4) as racers:
+            singles = [racers.submit(lift_one, repaired[0])]
+            wholes = [racers.submit(must, supervisor, "/tracks/1/lift", track, copy) for copy in (0, 1)]
+            singles += [racers.submit(lift_one, each) for each in repaired[1:20]]
+            while not all(whole.done() for whole in wholes):
+                assert first_unlifted() in (before, left)
+        print(f"lifting {len(repaired)}: {time.monotonic() - began:.2f} s")
+
+        reports, replies = [each.result() for each in wholes], [each.result() for each in singles]
+        assert all(status == 200 or b"already_lifted" in reply for status, reply in replies), replies
+        fewer, more = sorted((ids(report["lifted"]) for report in reports), key=len)
+        by_id = {reply["id"] for status, reply in replies if status == 200}
+        assert fewer == [] and more == sorted(set(ids(repaired)) - by_id)
+        assert all(ids(report["remaining"]) == left for report in reports)
+
     def check_speeds(standing):
         began = time.monotonic()
         segments = must(dispatcher, "/tracks/1/speeds")["segments"]
@@ -112,6 +144,9 @@ def check():
         list(callers.map(race_to_withdraw, placed[200:400]))
         eased = list(callers.map(race_to_approve, placed[-1000:]))
         check_speeds(placed[200:-1000] + eased)
+        list(callers.map(repair, placed[300:]))
+        race_to_lift_track(placed[300:], placed[200:300])
+        check_speeds(placed[200:300])
 
 
 servers = [
