@@ -1,6 +1,6 @@
 # Track Defect Restrictions
 
-An HTTP service on Postgres that tracks rail defects and overlapping speed restrictions, and works out the governing limit for every stretch of track. Inspectors log defects, place restrictions and record repairs, including temporary ones. Supervisors approve temporary repairs and lift restrictions. Dispatchers ask for the speed on each segment of a trip.
+An HTTP service on Postgres that tracks rail defects and overlapping speed restrictions, and works out the governing limit for every stretch of track. Inspectors log defects, place restrictions and record repairs, including temporary ones. Supervisors approve temporary repairs and lift restrictions, singly or over a whole stretch. Dispatchers ask for the speed on each segment of a trip.
 
 ## Running it
 Postgres 14 or later has to be installed. This builds the server and runs it at http://127.0.0.1:8080, on a development database:
@@ -66,6 +66,7 @@ Send `Authorization: Bearer TOKEN`. Every role can read, and each write is for o
 | `POST /defects/:id/restrictions` | inspector | `from_milepost`, `to_milepost`, `mph`, and optionally `starts_at` |
 | `POST /defects/:id/repair` | inspector | `description` |
 | `POST /restrictions/:id/lift` | supervisor | None |
+| `POST /tracks/:id/lift` | supervisor | `from_milepost`, `to_milepost` |
 | `POST /defects/:id/temporary-repairs` | inspector | `description`, `mph` (at least 1), `expires_at` |
 | `POST /temporary-repairs/:id/approve` | supervisor | None |
 | `POST /temporary-repairs/:id/withdraw` | inspector | None |
@@ -89,6 +90,19 @@ Send `Authorization: Bearer TOKEN`. Every role can read, and each write is for o
 - **Lists** reply with up to 100 `items`, or `limit`. If there's a `next`, pass it as `after`.
 - **Anything else in a query or a body is refused,** and so is a blank filter. A route that takes no body accepts `{}`.
 - **A refusal** is JSON with an `error`, and often a `code` or a `field`. To retry a write safely, send an `Idempotency-Key` header.
+
+## Lifting a stretch
+`POST /tracks/:id/lift` lifts each of that track's unlifted restrictions that lies wholly within the stretch, ends included, and whose defect has a recorded repair. It may be in force, scheduled or eased. The lifts are saved together or not at all, under the caller and with one `lifted_at`.
+
+The reply is 200, even with nothing to lift. It has two lists of restrictions' records, each in order of id and not paged.
+- **`lifted`** has those that this call lifted.
+- **`remaining`** has those that overlap the stretch and are still unlifted, including scheduled ones. One that only meets it at an end isn't listed.
+
+**Supervisors: a 200 doesn't mean that the stretch is clear, so read `remaining`.** Each restriction there reaches outside the stretch, or has no recorded repair for its defect.
+
+After the usual refusals, it gets 400 `empty_range` unless `from_milepost` is below `to_milepost`, and then 400 `off_track` unless both are on the track.
+
+No one reply shows only some of a call's lifts as done. But each page of a list is read by itself, so the call may fall between two pages.
 
 ## Temporary repairs
 A temporary repair, such as joint bars on a broken rail, lets trains move until the real repair. The defect stays unrepaired, can get new restrictions, and needs its repair before any lift. Recording that repair doesn't end a temporary one.
@@ -127,6 +141,7 @@ The proof stops at the SQL on one side and at the JSON on the other. That the qu
 - A trip's mileposts are accepted exactly when they differ and are both on the track.
 - A restriction passes its input check exactly when it has a length, lies on its track, reaches its defect and is below the track's `highest_normal_mph`. No route can place one unless that check has passed in the same transaction. That it saves the values that it checked is only tested.
 - A temporary repair passes its input check exactly when it's below the track's `highest_normal_mph`, and expires after the time that the check is given, by 720 hours at most. That the route makes this check, at the present time, is only tested.
+- A stretch to lift passes its input check exactly when it runs up the mileposts and lies on its track. That the route makes this check is only tested, and so is which restrictions it lifts and reports.
 - A signed-in caller is admitted as an inspector or a supervisor exactly when they have that role and their token passes a second check, in the write's own transaction. It's under their own id. Finding the account for a token, and that check's SQL, are only tested.
 
 **Checked by the database at run time,** whichever program writes, unless that program drops or disables the rules:
@@ -142,9 +157,11 @@ The proof stops at the SQL on one side and at the JSON on the other. That the qu
 The database doesn't know who is calling. That each of those names the caller is **checked on every call** by this server, in src/access.stet.
 
 **Only tested,** besides the above: who may call each route, that a lift leaves the other restrictions in force, a temporary repair's status and what that refuses, that every route refuses what it doesn't read, that text is saved exactly as it was sent, that a start within 90 days and a name that matches no other are accepted, the order of refusals, and that no reply depends on someone else's token.
-- The server is compared with a stretch-by-stretch model, through placings, repairs, lifts, temporary repairs, approvals, withdrawals, changes of normal speed, passing time and restarts.
+- The server is compared with a stretch-by-stretch model, through placings, repairs, lifts by id and by stretch, temporary repairs, approvals, withdrawals, changes of normal speed, passing time and restarts. That test also checks that lifting a stretch changes no speed outside it, or for an unrepaired defect.
 - Generated cases try histories of normal speeds, starts in any time zone, and spellings of tracks' names.
-- Other tests race two lifts, two matching names, two approvals, an approval against a withdrawal, a placing against a temporary repair, either of those against its defect's repair, each record's write against the end of its token, and writes against a dispatcher's reads. They also try crashes, a lost database, generated requests, and upgrades from earlier releases' tables, including ones with matching names and a distant start.
-- A script runs two real servers with 5,000 restrictions on one track, and races approvals and withdrawals between them.
+- Other tests race lifts by id and by stretch, two matching names, two approvals, an approval against a withdrawal, a placing against a temporary repair, either of those against its defect's repair, each record's write against the end of its token, and writes against a dispatcher's reads. They also try crashes, a lost database, generated requests, and upgrades from earlier releases' tables, including ones with matching names and a distant start.
+- A script runs two real servers with 5,000 restrictions on one track, and races approvals, withdrawals and lifts of the whole track between them.
 
 The work for a trip grows with the square of the unlifted restrictions on it. With the longest descriptions, 10,000 took about a second, and 20,000 nested ones ran out of memory and got a 507. With short descriptions, 40,000 took 8 s, and 100,000 got a 504 after 30 s. Such a trip has to be asked for in parts. Other requests were still answered within 0.1 s. Easing 10,000 nested restrictions took 0.4 s with five temporary repairs on record for each, and 1.5 s when they all shared one defect that had 1,000.
+
+Lifting a stretch took 0.03 s for 150 restrictions, 0.8 s for 10,000 and 9 s for 100,000. While an inspector kept writing to that track, 10,000 took 1.8 s and held those writes up for 0.8 s, and 40,000 got a 503 with nothing lifted. A reply of over 1 MiB, or about 4,600 records, isn't kept for a retry under its `Idempotency-Key`, which gets 409 `already_done`.
