@@ -125,16 +125,21 @@ A temporary repair, such as joint bars on a broken rail, lets trains move until 
 - **A cause** has the `temporary_repair_id`, and its expiry as `eased_until`, if that raised the restriction's limit for this trip. Otherwise both are null.
 
 ## What's proved, checked and tested
-**Proved of every answer that the speeds handler returns,** given the track, the restrictions and the easings that the database gave it (`is_right` in src/briefing.stet, and the claims in src/speeds.stet):
-- No segment is faster than the normal speed, or than the limit of any of those restrictions that overlaps it.
-- A segment is faster than such a restriction's own `mph` only under an easing that was found for that restriction, and expires after the reply's `until`. It's then no faster than that easing's `mph`. A restriction for which such an easing was found is always given one.
+**Proved of every answer about a trip's speeds** (`is_right` in src/briefing.stet, and the claims in src/speeds.stet). The server first finds the track, its restrictions in force, and the temporary repairs that ease them. These rules are proved of what it found:
+- No segment is faster than the normal speed, or than the limit of any restriction that overlaps it.
+- A restriction is eased exactly when a temporary repair was found for it that expires after the reply's `until`. Only then can a train cross it faster than its own `mph`, and never faster than the higher of the two speeds.
 - The segments run from the trip's start to its end, in the direction of travel, and neighbors never have the same speed.
-- A slower segment's causes cover it end to end, in that direction too. Each names a restriction of exactly that limit on all of that ground, with its defect's id, milepost and description. So normal speed applies wherever none is lower.
+- A segment below normal speed has causes that cover it end to end, in that direction too. Each names a restriction with exactly that limit on all of the cause's ground, and gives its defect's id, milepost and description. So normal speed applies wherever no limit is lower.
 - A cause names a temporary repair and its expiry exactly when that raised its restriction's limit.
 - Where restrictions with equal limits overlap, the one that was placed first (the lowest id) is named.
-- The restrictions were looked up for that track and that ground, up to the later of `until` and the reply's `as_of`.
+- The reply's `until` is the later of the one that was asked for and `as_of`. The search for restrictions is given that time, and the trip's track and ground.
 
-The proof stops at the SQL on one side and at the JSON on the other. That the query finds just the restrictions in force, each with its own defect, is only tested. So is finding the easings: that each is of a holding temporary repair, of the restriction's own defect, and recorded after it, and that none is missed. So are reading the request, writing the JSON, that `as_of` is the present, and that a valid request gets an answer at all.
+**The finding is only tested,** both the SQL and the code that gathers its rows. So no proof says that:
+- the normal speed and the track's ends are those of the track that was asked for;
+- every restriction in force is counted, and no other, each with its own defect;
+- a temporary repair is found for a restriction exactly when it's holding, is of the same defect, and was recorded after it.
+
+Reading the request and writing the JSON are only tested too. So is that `as_of` is the present, and that a valid request gets an answer at all.
 
 **Also proved:**
 - Working out the segments always ends, and never panics, though it can run out of memory (see below).
@@ -142,7 +147,7 @@ The proof stops at the SQL on one side and at the JSON on the other. That the qu
 - A restriction passes its input check exactly when it has a length, lies on its track, reaches its defect and is below the track's `highest_normal_mph`. No route can place one unless that check has passed in the same transaction. That it saves the values that it checked is only tested.
 - A temporary repair passes its input check exactly when it's below the track's `highest_normal_mph`, and expires after the time that the check is given, by 720 hours at most. That the route makes this check, at the present time, is only tested.
 - A stretch to lift passes its input check exactly when it runs up the mileposts and lies on its track. That the route makes this check is only tested, and so is which restrictions it lifts and reports.
-- A signed-in caller is admitted as an inspector or a supervisor exactly when they have that role and their token passes a second check, in the write's own transaction. It's under their own id. Finding the account for a token, and that check's SQL, are only tested.
+- A signed-in caller is admitted as an inspector or a supervisor, under their own id, exactly when they have that role and their token passes a second check. That this check refuses a revoked or replaced token is only tested, and so is finding the account for a token.
 
 **Checked by the database at run time,** whichever program writes, unless that program drops or disables the rules:
 - A lifted restriction's defect has a repair, and a repaired defect gets no new restriction or temporary repair.
