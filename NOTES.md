@@ -25,7 +25,7 @@
 - A restriction has to lie on its defect's track, and reach the defect's milepost (either end will do).
 - A defect can have several restrictions, and lifting one doesn't lift the others. It has one repair, and recording that changes no speed.
 - A repaired defect gets no new restriction, so the inspector logs a new defect. If a restriction and the repair are sent at once, the restriction is saved before the repair, or refused.
-- Even a mistaken restriction, or one that hasn't started, needs a recorded repair before it's lifted. The inspector records one that says what happened.
+- Even a mistaken restriction, or one that hasn't started, needs a recorded repair before it's lifted. Any recorded repair counts as real, so the inspector first logs the defect again and places its right restrictions, in the order that README.md gives.
 - A placing or a repair that's saved while a stretch is being lifted may count as coming after that call. The new restriction is then in neither list, and the newly repaired one is in `remaining`.
 - A `starts_at` that has passed means at once, and is stored as null. A restriction never expires.
 - `starts_too_late` comes after a placing's other 400s, and before `already_repaired`.

@@ -91,6 +91,14 @@ Send `Authorization: Bearer TOKEN`. Every role can read, and each write is for o
 - **Anything else in a query or a body is refused,** and so is a blank filter. A route that takes no body accepts `{}`.
 - **A refusal** is JSON with an `error`, and often a `code` or a `field`. To retry a write safely, send an `Idempotency-Key` header.
 
+## Undoing a mistaken restriction
+**Inspectors: any recorded repair counts as real, whatever its description says.** The defect leaves `repaired=false` for good, and all of its restrictions can be lifted, the right ones too. Even a mistaken restriction needs that repair before it's lifted, so if the defect hasn't been mended, keep to this order:
+1. Log the defect again.
+2. Place all of its right restrictions for the new defect, including any scheduled ones.
+3. Only then record the old defect's repair, and have a supervisor lift its restrictions.
+
+A temporary repair of the old defect doesn't ease the new one's restrictions.
+
 ## Lifting a stretch
 `POST /tracks/:id/lift` lifts each of that track's unlifted restrictions that lies wholly within the stretch, ends included, and whose defect has a recorded repair. It may be in force, scheduled or eased. The lifts are saved together or not at all, under the caller and with one `lifted_at`.
 

@@ -83,11 +83,13 @@ pub fn with_crew(scene: fn(Crew)) {
 }
 
 // Here track 1 is "Main 1", from milepost 0 to 50 at 60 mph, and has defect 1 at milepost 30.
-pub fn with_defect(scene: fn(Crew)) {
+pub fn with_defect(scene: fn(Crew)) { with_defect_at(30, scene) }
+
+pub fn with_defect_at(milepost: Miles, scene: fn(Crew)) {
   with_server(() => {
     _ = post_track("Main 1", 0, 50)
     crew = hire_crew()
-    _ = post_defect(crew.inspector, 30)
+    _ = post_defect(crew.inspector, milepost)
     scene(crew)
   })
 }

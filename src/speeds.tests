@@ -5,6 +5,7 @@ import ./scenes {
   Crew, admin, from_now, hire, is_refused, listed, lock_until, patch_normal, post_approval,
   post_defect, post_lift, post_repair, post_restriction, post_temporary, post_track,
   post_withdrawal, statuses, with_crew, with_defect, outcome, post_stretch, with_work_done,
+  with_defect_at,
 }
 import ./values { Miles, NormalMph }
 
@@ -635,5 +636,40 @@ test "while a stretch's lift is held up, a dispatcher sees none of it, and a new
 
     expect was_held and outcome(lifting).0 == [1, 2]
     expect profile(crew) == "0-11 at 60, 11-12 at 0 #4, 12-14 at 60, 14-22 at 40 #3, 22-50 at 60"
+  })
+}
+
+// ## Undoing a mistaken restriction
+
+// Restriction 1 is right, at 10 mph over defect 1 at milepost 11. Restriction 2 is mistyped.
+fn with_mistake(scene: fn(Crew)) {
+  with_defect_at(11, crew => {
+    _ = post_restriction(crew.inspector, 1, 10, 12, 10)
+    _ = post_restriction(crew.inspector, 1, 1, 40, 10)
+    expect is_refused(post_lift(crew.supervisor, 2), 409, "not_repaired")
+    scene(crew)
+  })
+}
+
+test "README.md's order for undoing a mistake keeps the defect listed, and trains slow over it" {
+  with_mistake(crew => {
+    (ida, sam, trip) = (crew.inspector, crew.supervisor, "?from_milepost=5&to_milepost=20")
+    _ = (post_defect(ida, 11), post_restriction(ida, 2, 10, 12, 10), post_repair(ida, 1))
+    expect post_lift(sam, 2).status() == 200
+    expect profile(crew, trip) == "5-10 at 60, 10-12 at 10 #1, 12-20 at 60"
+
+    expect outcome(post_stretch(sam, 5, 20)) == ([1], [3])
+    expect profile(crew, trip) == "5-10 at 60, 10-12 at 10 #3, 12-20 at 60"
+    expect listed("/defects?repaired=false") == [2]
+  })
+}
+
+test "a repair that's recorded only to lift a mistake counts as real, as README.md warns" {
+  with_mistake(crew => {
+    _ = crew.inspector.post("/defects/1/repair", `{"description":"not mended, only mistyped"}`)
+    expect post_lift(crew.supervisor, 2).status() == 200
+    expect listed("/defects?repaired=false") == []
+    expect outcome(post_stretch(crew.supervisor, 5, 20)) == ([1], [])
+    expect profile(crew) == "0-50 at 60"
   })
 }
