@@ -1,7 +1,8 @@
 import server/scenarios { move_clock }
 import ./scenes {
   admin, from_now, hire, is_refused, listed, patch_normal, post_approval, post_defect, post_repair,
-  post_temporary, post_track, post_withdrawal, statuses, with_defect,
+  post_temporary, post_track, post_withdrawal, statuses, with_defect, with_defect_at,
+  post_restriction,
 }
 
 with scenarios
@@ -52,6 +53,48 @@ test "a temporary repair is refused for its speed, then its expiry, and then a r
     } else {
       reply.status() == 201
     }
+  })
+}
+
+test "a temporary repair needs a restriction of its own defect that has started and is no faster" {
+  with_defect_at(11, crew => {
+    ida = crew.inspector
+    unrestricted = post_temporary(ida, 1, 10)
+    expect is_refused(unrestricted, 409, "not_restricted")
+    expect unrestricted.text_at("error").starts_with("first place a restriction")
+
+    _ = (post_restriction(ida, 1, 10, 12, 11), post_restriction(ida, 1, 10, 12, 0, from_now(2h)))
+    _ = (post_defect(ida, 11.5), post_restriction(ida, 2, 10, 12, 5))
+    expect is_refused(post_temporary(ida, 1, 10), 409, "not_restricted")
+    expect listed("/temporary-repairs") == []
+
+    _ = post_restriction(ida, 1, 10, 12, 10)
+    expect post_temporary(ida, 1, 10).status() == 201
+  })
+}
+
+test "a scheduled restriction allows a temporary repair from its start, even while it's eased" {
+  with_defect_at(11, crew => {
+    ida = crew.inspector
+    _ = post_restriction(ida, 1, 10, 12, 10, from_now(2h))
+    move_clock(119m)
+    expect is_refused(post_temporary(ida, 1, 25), 409, "not_restricted")
+    move_clock(1m)
+    expect post_temporary(ida, 1, 25).status() == 201
+
+    expect post_approval(crew.supervisor, 1).status() == 200
+    expect is_refused(post_temporary(ida, 1, 9), 409, "not_restricted")
+    expect post_temporary(ida, 1, 10).status() == 201
+  })
+}
+
+test "a missing restriction is the last reason to refuse a temporary repair" {
+  with_defect_at(11, crew => {
+    ida = crew.inspector
+    expect is_refused(post_temporary(ida, 1, 60), 400, "not_slower")
+    expect is_refused(post_temporary(ida, 1, 10, from_now(-1h)), 400, "bad_expiry")
+    _ = post_repair(ida, 1)
+    expect is_refused(post_temporary(ida, 1, 10), 409, "already_repaired")
   })
 }
 
