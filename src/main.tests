@@ -361,21 +361,75 @@ fn Model.check_trip(self, crew: Crew, trip: Trip) {
     }
 }
 
+// However it came to hold, trains keep to a temporary repair's speed at its unrepaired defect.
+fn Model.check_bars_are_protected(self, crew: Crew) {
+  for bars in @temporaries {
+    defect = @defects[bars.defect_at]
+    if bars.status(@hour) != "holding" or defect.is_repaired or defect.track_id != 1 { continue }
+
+    speeds = served_speeds(crew)
+    expect @placed.any(placed => {
+      (from, to) = (placed.order.from, placed.order.to)
+      placed.defect_at == bars.defect_at
+        and from <= defect.post <= to
+        and speeds[from..to].all(speed => speed.mph <= bars.mph)
+    })
+  }
+}
+
+fn compare_with_model(actions: [Action], trip: Trip) {
+  with_crew(crew => {
+    _ = post_track("Branch")
+    var model = Model {}
+    for action in actions {
+      model.act(crew, action)
+      expect statuses() == model.temporaries.map(it => it.status(model.hour))
+      model.check_trip(crew, Trip { from: 0, to: 7, until: none })
+      model.check_trip(crew, Trip { from: 7, to: 0, until: 1 })
+      model.check_trip(crew, trip)
+      model.check_bars_are_protected(crew)
+    }
+  })
+}
+
 test "the server agrees with a stretch-by-stretch model" (
   orders: Orders,
   actions: Actions,
   trip: Trip,
 ) {
   set_time_limit(5m)
-  with_crew(crew => {
-    _ = post_track("Branch")
-    var model = Model {}
-    for action in orders.map(order => Action.place(order)) + actions {
-      model.act(crew, action)
-      expect statuses() == model.temporaries.map(it => it.status(model.hour))
-      model.check_trip(crew, Trip { from: 0, to: 7, until: none })
-      model.check_trip(crew, Trip { from: 7, to: 0, until: 1 })
-      model.check_trip(crew, trip)
-    }
-  })
+  compare_with_model(orders.map(order => Action.place(order)) + actions, trip)
+}
+
+// The runs above seldom give one defect several temporary repairs, so these keep to one defect. In
+// each round it may get a restriction, and then gets a temporary repair and one more step.
+data Round { limit: LimitChoice?, hours_ahead: Choice, bars: Bars, is_approved: Bool, last: Step }
+type Step = approve(Pick) | withdraw(Pick) | pass_hour | nothing
+type Rounds = List<Round> where 3 <= it.size <= 7
+
+fn place_at_one_defect(limit: LimitChoice, hours_ahead: Choice) -> Action {
+  :place(Order { track: 0, from: 2, to: 5, limit, hours_ahead, shares_defect: true })
+}
+
+fn Round.actions(self) -> List<Action> {
+  var actions = List<Action>()
+  if @limit is some(limit) { actions.push(place_at_one_defect(limit, @hours_ahead)) }
+  actions.push(if @is_approved { :record_and_approve(@bars) } else { :record(@bars) })
+  match @last {
+    :approve(pick) => actions.push(:approve(pick))
+    :withdraw(pick) => actions.push(:withdraw(pick))
+    :pass_hour => actions.push(:pass_hour)
+    :nothing => {}
+  }
+
+  actions
+}
+
+test "the server agrees with the model on one defect's temporary repairs" (
+  first_limit: Choice,
+  rounds: Rounds,
+) {
+  set_time_limit(5m)
+  actions = [place_at_one_defect(first_limit, 0)] + rounds.flat_map(round => round.actions())
+  compare_with_model(actions, Trip { from: 0, to: 7, until: 2 })
 }
