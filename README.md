@@ -117,7 +117,7 @@ A temporary repair, such as joint bars on a broken rail, lets trains move until 
 
 **Inspectors: recording a slower temporary repair doesn't end a faster one that's holding. To slow trains at once, withdraw the faster one or place a restriction.** If one holds at 25 mph and you only record another at 10, trains are still given 25 while yours waits for a supervisor's approval.
 
-- **Recording** is refused with the first that applies of 400 `not_slower`, at or above the track's `highest_normal_mph`; 400 `bad_expiry`, unless `expires_at` is in the future, by 720 hours at most; and 409 `already_repaired`.
+- **Recording** is refused with the first that applies of 400 `not_slower`, at or above the track's `highest_normal_mph`; 400 `bad_expiry`, unless `expires_at` is in the future, by 720 hours at most; 409 `already_repaired`; and 409 `not_restricted`, unless its own defect has a restriction that has started, and whose own `mph` is at or below the temporary repair's. A temporary repair only raises limits, so place that restriction first.
 - **The record** has the three fields sent, `id`, `defect_id`, `recorded_by`, `recorded_at`, `approved_by`, `approved_at`, `withdrawn_by`, `withdrawn_at` (null until done) and `status`, which is the first of these that applies.
 
 | Status | When | Approving gets | Withdrawing gets |
@@ -160,6 +160,7 @@ Reading the request and writing the JSON are only tested too. So is that `as_of`
 **Checked by the database at run time,** whichever program writes, unless that program drops or disables the rules:
 - A lifted restriction's defect has a repair, and a repaired defect gets no new restriction or temporary repair.
 - A new restriction's `starts_at` is at most 2,160 hours after its `placed_at`, and a temporary repair expires within 720 hours after its `recorded_at`.
+- A new temporary repair's defect has a restriction that has started by its `recorded_at`, with an `mph` at or below its own.
 - A new track's name matches no other track's.
 - No account, track, defect, repair, temporary repair or restriction is deleted or truncated.
 - No defect, repair or restriction is updated, apart from one lift of a restriction. An account's name and role never change, and nor do a track's name and extent.

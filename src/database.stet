@@ -287,5 +287,16 @@ pub Migrations is db.Schema {
           and new.recorded_at = old.recorded_at
         """,
     ),
+    // This is only for new ones, since an older one may have been recorded with no restriction.
+    db_rules.on_insert(
+      "temporary_repair_is_restricted",
+      "temporary_repair",
+      """
+        exists (
+          select 1 from restriction
+          where defect_id = new.defect_id and mph <= new.mph
+            and (starts_at is null or starts_at <= new.recorded_at))
+        """,
+    ),
   ]
 }

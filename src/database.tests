@@ -208,6 +208,25 @@ test "the database refuses a temporary repair of a repaired defect, or with a ba
   })
 }
 
+test "the database refuses a temporary repair that no restriction keeps trains to" {
+  with_records(() => {
+    expect attempt("insert into restriction values (9, 1, 2, 11, 13, 0, now() + '1 hour', 2)")
+      == "done"
+    unrestricted: List<Sql> = [
+      "insert into temporary_repair values (9, 1, 4, array[3], 'bars', 25, now() + '1 hour', 2)",
+      "insert into temporary_repair values (9, 1, 2, array[3, 9], 'bars', 9, now() + '1 hour', 2)",
+    ]
+    for write in unrestricted {
+      expect attempt(write).contains("temporary_repair_is_restricted")
+    }
+
+    expect attempt("""
+      insert into temporary_repair values (9, 1, 2, array[3, 9], 'bars', 10, now() + '1 hour', 2)
+      """)
+      == "done"
+  })
+}
+
 test "the database refuses to change who an account is" {
   with_records(() => {
     rewrites: List<Sql> = [

@@ -225,8 +225,20 @@ fn Model.record(edit self, crew: Crew, bars: Bars) -> Bool {
   (defect, mph) = (@defects[defect_at], temporary_speeds[bars.speed])
   expiry_hour = @hour + 1 + bars.extra_hours
   reply = post_temporary(crew.inspector, defect.id, mph, time_at(expiry_hour))
-  is_slower = mph < @highest_mph[defect.track_id]
-  expect reply.status() == if not is_slower { 400 } else if defect.is_repaired { 409 } else { 201 }
+  is_restricted = @placed.any(it => {
+    it.defect_at == defect_at and it.start_hour <= @hour and limits[it.order.limit] <= mph
+  })
+
+  if mph >= @highest_mph[defect.track_id] {
+    expect is_refused(reply, 400, "not_slower")
+  } else if defect.is_repaired {
+    expect is_refused(reply, 409, "already_repaired")
+  } else if not is_restricted {
+    expect is_refused(reply, 409, "not_restricted")
+  } else {
+    expect reply.status() == 201
+  }
+
   if reply.status() != 201 { return false }
 
   id = reply.int_at("id")

@@ -94,6 +94,14 @@ pub fn with_defect_at(milepost: Miles, scene: fn(Crew)) {
   })
 }
 
+// Restriction 1 stops trains from milepost 29 to 31, for defect 1.
+pub fn with_broken_rail(scene: fn(Crew)) {
+  with_defect(crew => {
+    _ = post_restriction(crew.inspector, 1, 29, 31, 0)
+    scene(crew)
+  })
+}
+
 // Here track 1 runs from milepost 0 to 50 at 60 mph, and has three repaired defects. Restriction 1
 // is from 10 to 12, restriction 2 from 13 to 15, and restriction 3 from 14 to 22.
 pub fn with_work_done(scene: fn(Crew)) {

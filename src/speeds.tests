@@ -5,7 +5,7 @@ import ./scenes {
   Crew, admin, from_now, hire, is_refused, listed, lock_until, patch_normal, post_approval,
   post_defect, post_lift, post_repair, post_restriction, post_temporary, post_track,
   post_withdrawal, statuses, with_crew, with_defect, outcome, post_stretch, with_work_done,
-  with_defect_at,
+  with_defect_at, with_broken_rail,
 }
 import ./values { Miles, NormalMph }
 
@@ -313,14 +313,6 @@ test "with the database down, a dispatcher gets an error and not the normal spee
 }
 
 // ## Temporary repairs
-
-// Restriction 1 stops trains from milepost 29 to 31, for defect 1.
-fn with_broken_rail(scene: fn(Crew)) {
-  with_defect(crew => {
-    _ = post_restriction(crew.inspector, 1, 29, 31, 0)
-    scene(crew)
-  })
-}
 
 const short_trip: Str = "?from_milepost=29&to_milepost=31"
 const long_trip: Str = "?from_milepost=28&to_milepost=32"

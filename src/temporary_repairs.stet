@@ -95,6 +95,22 @@ fn NewTemporaryRepair.check_limits(self, track: Track, now: Moment) {
   }
 }
 
+// A temporary repair only raises limits, so it takes a restriction to keep trains to its speed.
+// This stays true, since none of a defect's restrictions is lifted before its repair.
+fn check_is_restricted(edit tx: Tx, defect_id: Int, mph: Mph) {
+  restriction = tx.one<Int>("""
+    select id from {access.restrictions()}
+    where defect_id = {defect_id} and mph <= {mph} and (starts_at is null or starts_at <= now())
+    limit 1
+    """)
+  if restriction is none {
+    fail error.conflict(
+      "first place a restriction for this defect that starts at once, at this mph or below",
+      code: "not_restricted",
+    )
+  }
+}
+
 fn record(
   inspector: Inspector,
   edit tx: Tx,
@@ -107,6 +123,8 @@ fn record(
   if repairs.is_repaired(edit tx, defect_id) {
     fail error.conflict("that defect has been repaired", code: "already_repaired")
   }
+
+  check_is_restricted(edit tx, defect_id, new.mph)
 
   id = row.required(tx.execute_one<Int>("""
     insert into {access.temporary_repairs_to_record(inspector)}

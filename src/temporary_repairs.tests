@@ -1,14 +1,14 @@
 import server/scenarios { move_clock }
 import ./scenes {
   admin, from_now, hire, is_refused, listed, patch_normal, post_approval, post_defect, post_repair,
-  post_temporary, post_track, post_withdrawal, statuses, with_defect, with_defect_at,
+  post_temporary, post_track, post_withdrawal, statuses, with_broken_rail, with_defect_at,
   post_restriction,
 }
 
 with scenarios
 
 test "a temporary repair is recorded as pending, in the inspector's name" {
-  with_defect(crew => {
+  with_broken_rail(crew => {
     recorded = post_temporary(crew.inspector, 1, 10, "2027-03-02T06:00:00.000001-05:00")
     expect recorded.status() == 201
     expect recorded.body
@@ -26,7 +26,7 @@ test "a temporary repair is recorded as pending, in the inspector's name" {
 
 test "a temporary repair is refused for its speed, then its expiry, and then a repaired defect" {
   is_repaired = each(false, true)
-  with_defect(crew => {
+  with_broken_rail(crew => {
     ida = crew.inspector
     if is_repaired { _ = post_repair(ida, 1) }
     expect post_temporary(ida, 1, 0).text_at("field") == "mph"
@@ -99,10 +99,11 @@ test "a missing restriction is the last reason to refuse a temporary repair" {
 }
 
 test "temporary repairs are listed by track, defect and status, a page at a time" {
-  with_defect(crew => {
+  with_broken_rail(crew => {
     ida = crew.inspector
     _ = post_track("Branch")
     for track_id in [1, 2] { _ = post_defect(ida, 12, track_id) }
+    for defect_id in [2, 3] { _ = post_restriction(ida, defect_id, 11, 13, 0) }
     for (defect_id, lifetime) in [(1, 3h), (3, 1h), (2, 1h), (1, 1h)] {
       _ = post_temporary(ida, defect_id, 10, from_now(lifetime))
     }
@@ -120,7 +121,7 @@ test "temporary repairs are listed by track, defect and status, a page at a time
 }
 
 test "the record shows who approved a temporary repair, and then who withdrew it" {
-  with_defect(crew => {
+  with_broken_rail(crew => {
     _ = post_temporary(crew.inspector, 1, 10)
     approved = post_approval(crew.supervisor, 1)
     expect approved.status() == 200 and approved.text_at("status") == "holding"
@@ -139,7 +140,7 @@ test "the record shows who approved a temporary repair, and then who withdrew it
 }
 
 test "an approval supersedes its defect's earlier temporary repairs, for good" {
-  with_defect(crew => {
+  with_broken_rail(crew => {
     (ida, sam) = (crew.inspector, crew.supervisor)
     for mph in [25, 10] { _ = post_temporary(ida, 1, mph) }
     _ = post_approval(sam, 2)
@@ -153,7 +154,8 @@ test "an approval supersedes its defect's earlier temporary repairs, for good" {
     expect listed("/temporary-repairs") == [1, 2, 3]
     expect listed("/temporary-repairs?status=holding") == [2]
 
-    _ = (post_defect(ida, 30), post_temporary(ida, 2, 10), post_approval(sam, 4))
+    _ = (post_defect(ida, 30), post_restriction(ida, 2, 29, 31, 0))
+    _ = (post_temporary(ida, 2, 10), post_approval(sam, 4))
     expect statuses() == ["superseded", "holding", "withdrawn", "holding"]
     _ = post_withdrawal(ida, 2)
     expect statuses() == ["superseded", "withdrawn", "withdrawn", "holding"]
@@ -161,7 +163,7 @@ test "an approval supersedes its defect's earlier temporary repairs, for good" {
 }
 
 test "one that has ended can't be approved or withdrawn, and the first reason that applies is given" {
-  with_defect(crew => {
+  with_broken_rail(crew => {
     (ida, sam) = (crew.inspector, crew.supervisor)
     for _ in 0..4 { _ = post_temporary(ida, 1, 10) }
     _ = (post_withdrawal(ida, 1), post_approval(sam, 2), post_approval(sam, 3))

@@ -1,6 +1,6 @@
 import json
 import server/scenarios { TestClient }
-import ./scenes { admin, from_now, names_match, post_defect, range, with_crew }
+import ./scenes { admin, from_now, names_match, post_defect, post_restriction, range, with_crew }
 
 with scenarios
 
@@ -16,7 +16,7 @@ fn check_text(by: TestClient, path: Str, take rest: json.Writer, field: Str, tex
 fn check_every_text_field(text: Str) {
   with_crew(crew => {
     ida = crew.inspector
-    _ = post_defect(ida, 12)
+    _ = (post_defect(ida, 12), post_restriction(ida, 1, 11, 13, 0))
     check_text(admin(), "/accounts", json.object().put("role", "inspector"), "name", text, 100)
     if not names_match(text, "Main") {  // That's taken.
       check_text(admin(), "/tracks", range(0, 9).put("normal_mph", 30), "name", text, 100)

@@ -82,12 +82,13 @@ def check():
 
     def race_to_approve(restriction):
         """Returns the restriction with the limit that it should now have."""
-        paths = [record_temporary(restriction, mph) for mph in (400, 50)]
+        limit = max(restriction["mph"], 50)
+        paths = [record_temporary(restriction, mph) for mph in (400, limit)]
         with ThreadPoolExecutor(2) as pair:
             earlier, later = pair.map(lambda i: call(supervisor, paths[i] + "/approve", {}, i), [0, 1])
         assert earlier[0] == 200 or json.loads(earlier[1])["code"] == "superseded", earlier
         assert later[0] == 200, later
-        return {**restriction, "mph": max(restriction["mph"], 50)}
+        return {**restriction, "mph": limit}
 
     def race_to_withdraw(restriction):
         path = record_temporary(restriction, 499)
