@@ -412,6 +412,79 @@ test "withdrawing a pending temporary repair leaves the one that's holding" {
   })
 }
 
+test "withdrawing a holding temporary repair withdraws its defect's pending ones, and no others" {
+  with_defect_at(11, crew => {
+    (ida, sam, trip) = (crew.inspector, crew.supervisor, "?from_milepost=10&to_milepost=12")
+    _ = post_restriction(ida, 1, 10, 12, 0)
+    record_and_approve(crew, 25)
+    for mph in [40, 10] { _ = post_temporary(ida, 1, mph) }
+    _ = (post_defect(ida, 30), post_restriction(ida, 2, 29, 31, 0), post_temporary(ida, 2, 10))
+
+    withdrawal = post_withdrawal(hire("Ian", :inspector), 1)
+    expect withdrawal.status() == 200 and withdrawal.body == ida.get("/temporary-repairs/1").body
+    expect is_refused(post_approval(sam, 2), 409, "withdrawn")
+    expect statuses() == ["withdrawn", "withdrawn", "withdrawn", "pending"]
+    for id in [1, 2, 3] {
+      record = ida.get("/temporary-repairs/{id}")
+      expect record.int_at("withdrawn_by") == 5
+      expect record.text_at("withdrawn_at") == withdrawal.text_at("withdrawn_at")
+      expect record.json_at("approved_by") == if id == 1 { "3" } else { "null" }
+    }
+
+    expect profile(crew, trip) == "10-12 at 0 #1"
+
+    record_and_approve(crew, 10)
+    _ = (post_temporary(ida, 1, 25), post_temporary(ida, 1, 25), post_withdrawal(ida, 6))
+    expect statuses()[4..] == ["holding", "withdrawn", "pending"]
+    expect profile(crew, trip) == "10-12 at 10 #1+5"
+  })
+}
+
+test "a withdrawal leaves the records of temporary repairs that had already ended" {
+  with_broken_rail(crew => {
+    ida = crew.inspector
+    _ = post_temporary(ida, 1, 10)
+    record_and_approve(crew, 25)
+    _ = (post_temporary(ida, 1, 40, from_now(1h)), post_temporary(ida, 1, 40))
+    earlier = post_withdrawal(ida, 4)
+    move_clock(1h)
+    expect post_withdrawal(hire("Ian", :inspector), 2).status() == 200
+    expect statuses() == ["superseded", "withdrawn", "expired", "withdrawn"]
+    expect ida.get("/temporary-repairs/4").body == earlier.body
+  })
+}
+
+test "when a withdrawal races its renewal's approval, just one of them succeeds" {
+  set_time_limit(120s)
+  head_start = 10ms * each(-1..=1)
+  with_defect_at(11, crew => {
+    _ = post_restriction(crew.inspector, 1, 10, 12, 0)
+    record_and_approve(crew, 25)
+    _ = post_temporary(crew.inspector, 1, 40)
+    (approval, withdrawal) = simulate(
+      only: [],
+      () => tasks.all(
+        () => {
+          wait(10ms - head_start)
+          post_approval(crew.supervisor, 2)
+        },
+        () => {
+          wait(10ms)
+          post_withdrawal(crew.inspector, 1)
+        },
+      ),
+    )
+
+    speeds = profile(crew, "?from_milepost=10&to_milepost=12")
+    if withdrawal.status() == 200 {
+      expect is_refused(approval, 409, "withdrawn") and speeds == "10-12 at 0 #1"
+    } else {
+      expect is_refused(withdrawal, 409, "superseded")
+      expect approval.status() == 200 and speeds == "10-12 at 40 #1+2"
+    }
+  })
+}
+
 test "recording a slower temporary repair slows no train, but a withdrawal or a placing does" {
   with_broken_rail(crew => {
     record_and_approve(crew, 25)
