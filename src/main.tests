@@ -3,7 +3,7 @@ import json
 import time
 import server/scenarios { Reply, kill, move_clock, start }
 import ./scenes {
-  Crew, is_refused, patch_normal, post_approval, post_lift, post_repair, post_restriction,
+  Crew, is_refused, listed, patch_normal, post_approval, post_lift, post_repair, post_restriction,
   post_temporary, post_track, post_withdrawal, statuses, with_crew, outcome, post_stretch,
 }
 import ./values { Miles }
@@ -271,6 +271,17 @@ fn Model.withdraw(edit self, crew: Crew, at: Size) {
   } else {
     expect is_refused(reply, 409, status)
   }
+
+  if status == "holding" {
+    check_none_can_hold(crew, @defects[@temporaries[at].defect_at].id)
+  }
+}
+
+// Whatever a supervisor approves now, nothing on record moves trains over that defect.
+fn check_none_can_hold(crew: Crew, defect_id: Int) {
+  path = "/temporary-repairs?defect_id={defect_id}"
+  for id in listed(path) { _ = post_approval(crew.supervisor, id) }
+  expect listed("{path}&status=holding") == []
 }
 
 fn Model.act(edit self, crew: Crew, action: Action) {
