@@ -20,6 +20,7 @@
 14. The lifts of one call are saved together or not at all, and no reply shows only some of them as done.
 15. A stretch's `lifted` names exactly what that call lifted, even when other lifts are sent at the same time.
 16. While a newly recorded temporary repair is holding, and its defect is unrepaired, a restriction that reaches the defect keeps trains to that repair's `mph` or less.
+17. Withdrawing a holding temporary repair leaves none of its defect's that were already recorded able to hold.
 
 ## Other rules
 - A defect has to be on its track, which includes both ends.
@@ -38,6 +39,7 @@
 - If a temporary repair and its defect's repair are sent at once, the temporary repair is saved before the repair, or refused.
 - A pending temporary repair can still be approved after its defect's repair.
 - A temporary repair that was recorded before rule 16 may have no restriction at or below its `mph`. It can still be approved and hold, and slows no train.
+- A withdrawal from before rule 17 ended only the one that it named, so its renewal can still be approved.
 - Expiry goes by the database's clock, as a scheduled start does. If that's set back to before `expires_at`, the temporary repair is no longer expired.
 - A retry under an `Idempotency-Key` gets its first reply, so the `status` in it may be out of date.
 - For a track that was saved before `highest_normal_mph` was kept, that begins as its normal speed at the upgrade. A retry of a write from before then, under its `Idempotency-Key`, gets its first reply, which lacks that field.

@@ -117,12 +117,14 @@ A temporary repair, such as joint bars on a broken rail, lets trains move until 
 
 **Inspectors: recording a slower temporary repair doesn't end a faster one that's holding. To slow trains at once, withdraw the faster one or place a restriction.** If one holds at 25 mph and you only record another at 10, trains are still given 25 while yours waits for a supervisor's approval.
 
+**Inspectors: withdraw first, and then record any replacement.** Withdrawing one that's holding also withdraws all of its defect's pending ones, whatever their speeds, with the same `withdrawn_by` and `withdrawn_at`. The reply shows only the one that you named. One that's being recorded at that moment may count as coming afterward. Withdrawing a pending one ends only that one.
+
 - **Recording** is refused with the first that applies of 400 `not_slower`, at or above the track's `highest_normal_mph`; 400 `bad_expiry`, unless `expires_at` is in the future, by 720 hours at most; 409 `already_repaired`; and 409 `not_restricted`, unless its own defect has a restriction that has started, and whose own `mph` is at or below the temporary repair's. A temporary repair only raises limits, so place that restriction first.
 - **The record** has the three fields sent, `id`, `defect_id`, `recorded_by`, `recorded_at`, `approved_by`, `approved_at`, `withdrawn_by`, `withdrawn_at` (null until done) and `status`, which is the first of these that applies.
 
 | Status | When | Approving gets | Withdrawing gets |
 |-|-|-|-|
-| `withdrawn` | Any inspector has withdrawn it | 409 `withdrawn` | 409 `withdrawn` |
+| `withdrawn` | Any inspector has withdrawn it, by itself or along with a holding one | 409 `withdrawn` | 409 `withdrawn` |
 | `superseded` | One that was recorded later for its defect has ever been approved | 409 `superseded` | 409 `superseded` |
 | `expired` | From `expires_at` on | 409 `expired` | 409 `expired` |
 | `holding` | It's approved | 409 `already_approved` | 200 |

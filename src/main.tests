@@ -272,9 +272,16 @@ fn Model.withdraw(edit self, crew: Crew, at: Size) {
     expect is_refused(reply, 409, status)
   }
 
-  if status == "holding" {
-    check_none_can_hold(crew, @defects[@temporaries[at].defect_at].id)
+  if status != "holding" { return }
+
+  defect_at = @temporaries[at].defect_at
+  for edit other in @temporaries {
+    if other.defect_at == defect_at and other.status(@hour) == "pending" {
+      other.is_withdrawn = true
+    }
   }
+
+  check_none_can_hold(crew, @defects[defect_at].id)
 }
 
 // Whatever a supervisor approves now, nothing on record moves trains over that defect.

@@ -605,13 +605,29 @@ test "a temporary repair isn't superseded by an approval that came before it was
   })
 }
 
-test "whatever fails, a withdrawal that's acknowledged has ended the easing" {
+test "a renewal that's saved while a withdrawal is held up may count as coming after it" {
+  with_broken_rail(crew => {
+    ian = hire("Ian", :inspector)
+    record_and_approve(crew, 25)
+    _ = post_temporary(ian, 1, 40)
+    withdrawal =
+      overtaken(() => post_withdrawal(crew.inspector, 1), () => { _ = post_temporary(ian, 1, 10) })
+
+    expect withdrawal.status() == 200 and profile(crew, short_trip) == "29-31 at 0 #1"
+    expect statuses() == ["withdrawn", "withdrawn", "withdrawn"]
+      or statuses() == ["withdrawn", "withdrawn", "pending"]
+  })
+}
+
+test "whatever fails, a withdrawal that's acknowledged has ended the easing and its renewal" {
   set_time_limit(5m)
   with_broken_rail(crew => {
     record_and_approve(crew, 10)
+    _ = post_temporary(crew.inspector, 1, 40)
     withdrawal = simulate(() => post_withdrawal(crew.inspector, 1))
 
-    is_withdrawn = statuses() == ["withdrawn"]
+    is_withdrawn = statuses() == ["withdrawn", "withdrawn"]
+    expect is_withdrawn or statuses() == ["holding", "pending"]
     expect profile(crew, short_trip)
       == if is_withdrawn { "29-31 at 0 #1" } else { "29-31 at 10 #1+1" }
     if withdrawal.end is :status(200) { expect is_withdrawn }

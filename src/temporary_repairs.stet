@@ -152,10 +152,19 @@ fn approve(supervisor: Supervisor, edit tx: Tx, id: Int) -> TemporaryRepair {
 }
 
 fn withdraw(inspector: Inspector, edit tx: Tx, id: Int) -> TemporaryRepair {
-  error.found(find(edit tx, id)).status.check_not_ended()
+  target = error.found(find(edit tx, id))
+  target.status.check_not_ended()
+
+  // The work may have failed, so approving a renewal mustn't let trains over it again.
+  var ids: List<Int> = [id]
+  if target.status == :holding {
+    of_defect = with_status(access.temporary_repairs().where("defect_id = {target.defect_id}"))
+    ids += tx.all<Int>("select id from {of_defect} shown where status = 'pending'")
+  }
+
   tx.must_change("""
     update {access.temporary_repairs_to_withdraw(inspector)}
-    set withdrawn_by = {inspector.id}, withdrawn_at = now() where id = {id}
+    set withdrawn_by = {inspector.id}, withdrawn_at = now() where id = any({ids})
     """)
   row.required(find(edit tx, id))
 }
