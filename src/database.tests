@@ -5,7 +5,7 @@ import server/test_db
 import ./scenes {
   admin, hire, hire_crew, is_refused, listed, patch_normal, post_approval, post_defect, post_lift,
   post_repair, post_restriction, post_temporary, post_track, post_withdrawal, with_crew,
-  with_server_on,
+  with_server_on, raised_ids, statuses,
 }
 
 with scenarios
@@ -382,5 +382,35 @@ test "a restriction from before temporary repairs can be eased after the upgrade
     expect eased.int_at("segments.0.mph") == 10
     expect eased.int_at("segments.0.causes.0.restriction_id") == 1
     expect eased.int_at("segments.0.causes.0.temporary_repair_id") == 1
+  })
+}
+
+test "older temporary repairs keep their statuses, and show which restrictions they raise" {
+  before_they_needed_restrictions = Migrations.steps[..35]
+  records: List<Sql> = [
+    "insert into track values (default, 'Main 1', 0, 50, 60)",
+    "insert into account values (default, 'Ian', 'inspector'), (default, 'Sue', 'supervisor')",
+    "insert into defect values (default, 1, 11, 'crack', 2), (default, 1, 30, 'broken rail', 2)",
+    """
+      insert into restriction
+      values (default, 1, 1, 10, 12, 40, null, 2), (default, 1, 2, 29, 31, 0, null, 2)
+      """,
+    """
+      insert into temporary_repair values
+        (default, 1, 1, array[1], 'joint bars', 10, now() + '24 hours', 2),
+        (default, 1, 2, array[2], 'joint bars', 25, now() + '24 hours', 2),
+        (default, 1, 2, array[2], 'joint bars', 40, now() + '24 hours', 2)
+      """,
+    "update temporary_repair set approved_by = 3, approved_at = now() where id in (1, 2)",
+    "update temporary_repair set withdrawn_by = 2, withdrawn_at = now() where id = 2",
+  ]
+  with_server_on(before_they_needed_restrictions, records, () => {
+    expect statuses() == ["holding", "withdrawn", "pending"]
+    expect [1, 2, 3].map(id => raised_ids(admin().get("/temporary-repairs/{id}"))) == [[], [2], [2]]
+    trip = admin().get("/tracks/1/speeds?from_milepost=10&to_milepost=12")
+    expect trip.int_at("segments.size") == 1 and trip.int_at("segments.0.mph") == 40
+
+    // It has no restriction at or below its speed, which doesn't stand in the way of ending it.
+    expect post_withdrawal(hire("Ida", :inspector), 1).status() == 200
   })
 }

@@ -174,6 +174,10 @@ pub fn post_temporary(by: TestClient, defect_id: Int, mph: Int, expires_at: Str?
   by.post("/defects/{defect_id}/temporary-repairs", body.finish())
 }
 
+pub fn raised_ids(record: Reply) -> List<Int> {
+  json.decode<List<Int>>(record.json_at("raises_restriction_ids"))
+}
+
 pub fn post_approval(by: TestClient, id: Int) -> Reply {
   by.post("/temporary-repairs/{id}/approve", "")
 }

@@ -5,7 +5,7 @@ import ./scenes {
   Crew, admin, from_now, hire, is_refused, listed, lock_until, patch_normal, post_approval,
   post_defect, post_lift, post_repair, post_restriction, post_temporary, post_track,
   post_withdrawal, statuses, with_crew, with_defect, outcome, post_stretch, with_work_done,
-  with_defect_at, with_broken_rail,
+  with_defect_at, with_broken_rail, raised_ids,
 }
 import ./values { Miles, NormalMph }
 
@@ -404,6 +404,31 @@ test "a restriction that's placed after a temporary repair isn't eased, whatever
   })
 }
 
+test "a temporary repair's record names the restrictions that it raises, and that never changes" {
+  with_defect_at(11, crew => {
+    (ida, sam, trip) = (crew.inspector, crew.supervisor, "?from_milepost=10&to_milepost=12")
+    _ = (post_restriction(ida, 1, 10, 12, 10), post_restriction(ida, 1, 10, 12, 0, from_now(2h)))
+    for mph in [25, 40] { _ = post_restriction(ida, 1, 10, 12, mph) }
+    expect raised_ids(post_temporary(ida, 1, 25)) == [1, 2]
+
+    _ = post_restriction(ida, 1, 10, 12, 0)
+    expect raised_ids(post_approval(sam, 1)) == [1, 2]
+    expect profile(crew, trip) == "10-12 at 0 #5"
+
+    expect raised_ids(post_temporary(ida, 1, 25)) == [1, 2, 5]
+    _ = post_approval(sam, 2)
+    expect profile(crew, "{trip}&until={from_now(3h).percent_encode()}") == "10-12 at 25 #1+2"
+
+    _ = post_repair(ida, 1)
+    expect post_lift(sam, 1).status() == 200
+    expect raised_ids(sam.get("/temporary-repairs/1")) == [1, 2]
+    expect raised_ids(sam.get("/temporary-repairs/2")) == [1, 2, 5]
+    list = sam.get("/temporary-repairs")
+    expect list.json_at("items.0.raises_restriction_ids") == "[1,2]"
+    expect list.json_at("items.1.raises_restriction_ids") == "[1,2,5]"
+  })
+}
+
 test "withdrawing a pending temporary repair leaves the one that's holding" {
   with_broken_rail(crew => {
     record_and_approve(crew, 10)
@@ -576,7 +601,7 @@ test "a restriction that's still being saved when a temporary repair is recorded
       },
     )
 
-    _ = post_approval(crew.supervisor, 1)
+    expect raised_ids(post_approval(crew.supervisor, 1)) == [1, 3]
     expect profile(crew, short_trip) == "29-31 at 5 #{placing.int_at("id")}"
   })
 }

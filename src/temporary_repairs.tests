@@ -2,7 +2,7 @@ import server/scenarios { move_clock }
 import ./scenes {
   admin, from_now, hire, is_refused, listed, patch_normal, post_approval, post_defect, post_repair,
   post_temporary, post_track, post_withdrawal, statuses, with_broken_rail, with_defect_at,
-  post_restriction,
+  post_restriction, raised_ids,
 }
 
 with scenarios
@@ -12,7 +12,7 @@ test "a temporary repair is recorded as pending, in the inspector's name" {
     recorded = post_temporary(crew.inspector, 1, 10, "2027-03-02T06:00:00.000001-05:00")
     expect recorded.status() == 201
     expect recorded.body
-      == `{"id":1,"defect_id":1,"description":"joint bars","mph":10,`
+      == `{"id":1,"defect_id":1,"description":"joint bars","mph":10,"raises_restriction_ids":[1],`
         + `"expires_at":"2027-03-02T11:00:00.000001Z","recorded_by":2,"recorded_at":`
         + recorded.json_at("recorded_at")
         + `,"approved_by":null,"approved_at":null,"withdrawn_by":null,"withdrawn_at":null,`
@@ -69,7 +69,8 @@ test "a temporary repair needs a restriction of its own defect that has started 
     expect listed("/temporary-repairs") == []
 
     _ = post_restriction(ida, 1, 10, 12, 10)
-    expect post_temporary(ida, 1, 10).status() == 201
+    recorded = post_temporary(ida, 1, 10)
+    expect recorded.status() == 201 and raised_ids(recorded) == [2]
   })
 }
 
