@@ -5,6 +5,7 @@ import server/scenarios { Reply, kill, move_clock, start }
 import ./scenes {
   Crew, is_refused, listed, patch_normal, post_approval, post_lift, post_repair, post_restriction,
   post_temporary, post_track, post_withdrawal, statuses, with_crew, outcome, post_stretch,
+  raised_ids,
 }
 import ./values { Miles }
 
@@ -71,13 +72,15 @@ type Actions = List<Action> where it.size <= 22
 data Defect { id: Int, track_id: Int, post: Post, is_repaired: Bool = false }
 data Placed { id: Int, order: Order, defect_at: Size, start_hour: Int, is_lifted: Bool = false }
 
-// It may ease only the first `placed_count` restrictions.
+// It may ease only the first `placed_count` restrictions. `shown_ids` are those that its record
+// named when it was recorded.
 data Temporary {
   id: Int,
   defect_at: Size,
   mph: Int,
   expiry_hour: Int,
   placed_count: Size,
+  shown_ids: List<Int>,
   is_approved: Bool = false,
   is_superseded: Bool = false,
   is_withdrawn: Bool = false,
@@ -241,8 +244,8 @@ fn Model.record(edit self, crew: Crew, bars: Bars) -> Bool {
 
   if reply.status() != 201 { return false }
 
-  id = reply.int_at("id")
-  @temporaries.push(Temporary { id, defect_at, mph, expiry_hour, placed_count: @placed.size })
+  (id, placed_count, shown_ids) = (reply.int_at("id"), @placed.size, raised_ids(reply))
+  @temporaries.push(Temporary { id, defect_at, mph, expiry_hour, placed_count, shown_ids })
   true
 }
 
@@ -373,6 +376,20 @@ fn served_speeds(crew: Crew) -> List<StretchSpeed> {
   List.filled_by(reply.int_at("segments.size"), i => speeds_in(reply, "segments.{i}")).join([])
 }
 
+// No train outruns a restriction in force unless a supervisor approved a record that named it.
+fn Model.check_easings_were_shown(self, speeds: [StretchSpeed], until_hour: Int) {
+  for placed in @placed {
+    order = placed.order
+    if placed.is_lifted or placed.start_hour > until_hour or track_ids[order.track] != 1 {
+      continue
+    }
+
+    if speeds.any(it => order.from <= it.stretch < order.to and it.mph > limits[order.limit]) {
+      expect @temporaries.any(it => it.status(@hour) == "holding" and it.shown_ids.has(placed.id))
+    }
+  }
+}
+
 fn Model.check_trip(self, crew: Crew, trip: Trip) {
   until_hour = @hour + (trip.until else 0)
   var query = "from_milepost={mileposts[trip.from]}&to_milepost={mileposts[trip.to]}"
@@ -381,6 +398,7 @@ fn Model.check_trip(self, crew: Crew, trip: Trip) {
 
   segments = List.filled_by(reply.int_at("segments.size"), i => speeds_in(reply, "segments.{i}"))
   expected = stretches_between(trip.from, trip.to).map(stretch => @speed_on(stretch, until_hour))
+  @check_easings_were_shown(segments.join([]), max(@hour, until_hour))
   expect segments == expected.chunks_by(speed => speed.mph).map(chunk => copy chunk)
   expect reply.int_at("normal_mph") == @normal_mph[1]
   expect reply.text_at("until")
@@ -414,6 +432,10 @@ fn compare_with_model(actions: [Action], trip: Trip) {
     for action in actions {
       model.act(crew, action)
       expect statuses() == model.temporaries.map(it => it.status(model.hour))
+      for bars in model.temporaries {
+        expect raised_ids(crew.supervisor.get("/temporary-repairs/{bars.id}")) == bars.shown_ids
+      }
+
       model.check_trip(crew, Trip { from: 0, to: 7, until: none })
       model.check_trip(crew, Trip { from: 7, to: 0, until: 1 })
       model.check_trip(crew, trip)
