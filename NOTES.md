@@ -41,7 +41,7 @@
 - A temporary repair that was recorded before rule 16 may have no restriction at or below its `mph`. It can still be approved and hold, and slows no train.
 - A withdrawal from before rule 17 ended only the one that it named, so its renewal can still be approved.
 - Expiry goes by the database's clock, as a scheduled start does. If that's set back to before `expires_at`, the temporary repair is no longer expired.
-- A retry under an `Idempotency-Key` gets its first reply, so the `status` in it may be out of date.
+- A retry under an `Idempotency-Key` gets its first reply, so the `status` in it may be out of date. If that was sent before records had `raises_restriction_ids`, it lacks them.
 - For a track that was saved before `highest_normal_mph` was kept, that begins as its normal speed at the upgrade. A retry of a write from before then, under its `Idempotency-Key`, gets its first reply, which lacks that field.
 - Tracks with matching names that were saved before rule 10 stay separate tracks. A trip on one sees none of the other's restrictions.
 - A track's name and extent, and an account's name and role, never change. Someone with a new role or a misspelled name gets a new account.

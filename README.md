@@ -119,8 +119,10 @@ A temporary repair, such as joint bars on a broken rail, lets trains move until 
 
 **Inspectors: withdraw first, and then record any replacement.** Withdrawing one that's holding also withdraws all of its defect's pending ones, whatever their speeds, with the same `withdrawn_by` and `withdrawn_at`. The reply shows only the one that you named. One that's being recorded at that moment may count as coming afterward. Withdrawing a pending one ends only that one.
 
+**Supervisors: before you approve one, check each restriction in its `raises_restriction_ids`.** Approving raises them all to its `mph`, even a stop that's scheduled for later. The list has those of its defect's restrictions that were already saved when it was recorded, and whose `mph` is below its own. It's in rising order, may be empty, and never changes.
+
 - **Recording** is refused with the first that applies of 400 `not_slower`, at or above the track's `highest_normal_mph`; 400 `bad_expiry`, unless `expires_at` is in the future, by 720 hours at most; 409 `already_repaired`; and 409 `not_restricted`, unless its own defect has a restriction that has started, and whose own `mph` is at or below the temporary repair's. A temporary repair only raises limits, so place that restriction first.
-- **The record** has the three fields sent, `id`, `defect_id`, `recorded_by`, `recorded_at`, `approved_by`, `approved_at`, `withdrawn_by`, `withdrawn_at` (null until done) and `status`, which is the first of these that applies.
+- **The record** has the three fields sent, `id`, `defect_id`, `raises_restriction_ids`, `recorded_by`, `recorded_at`, `approved_by`, `approved_at`, `withdrawn_by`, `withdrawn_at` (null until done) and `status`, which is the first of these that applies.
 
 | Status | When | Approving gets | Withdrawing gets |
 |-|-|-|-|

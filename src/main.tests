@@ -245,6 +245,9 @@ fn Model.record(edit self, crew: Crew, bars: Bars) -> Bool {
   if reply.status() != 201 { return false }
 
   (id, placed_count, shown_ids) = (reply.int_at("id"), @placed.size, raised_ids(reply))
+  slower = @placed.filter(it => it.defect_at == defect_at and limits[it.order.limit] < mph)
+  expect shown_ids == slower.map(it => it.id)
+
   @temporaries.push(Temporary { id, defect_at, mph, expiry_hour, placed_count, shown_ids })
   true
 }

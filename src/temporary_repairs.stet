@@ -32,6 +32,7 @@ data TemporaryRepair is Row {
   defect_id: Int,
   description: Text,
   mph: Mph,
+  raises_restriction_ids: List<Int>,
   expires_at: Moment,
   recorded_by: Int,
   recorded_at: Moment,
@@ -44,10 +45,17 @@ data TemporaryRepair is Row {
 
 TemporaryRepair is Json { writes_null = true }
 
-// A status is worked out each time that it's read, so nobody has to act for it to change.
+// A status is worked out each time that it's read, so nobody has to act for it to change. So is
+// `raises_restriction_ids`, but only from columns that are never rewritten. With a join for those,
+// Postgres may read every restriction for each record.
 fn with_status(rows: sql.Rows<TemporaryRepairs>) -> sql.Rows<TemporaryRepair> {
   """
     select *,
+      array(
+        select saved.id from unnest(temporary_repair.restriction_ids) saved (id)
+        where (select mph from {access.restrictions()} where id = saved.id) < temporary_repair.mph
+        order by saved.id
+      ) as raises_restriction_ids,
       case
         when withdrawn_at is not null then 'withdrawn'
         when exists (
