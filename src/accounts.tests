@@ -1,5 +1,5 @@
 import tasks
-import server/scenarios { anonymous, wait }
+import server/scenarios { TestClient, anonymous, kill, start, wait }
 import server/two_worlds
 import ./scenes {
   admin, hire, is_refused, listed, post_defect, post_repair, post_restriction, post_track,
@@ -64,12 +64,47 @@ test "no reply depends on what's stored of someone else's token" {
   })
 }
 
-test "a token isn't kept to answer a retry" {
+const token_path: Str = "/accounts/2/token"
+
+fn admin_under(key: Str) -> TestClient { admin().with_header("idempotency-key", key) }
+fn status_with(token: Str) -> Int { with_token("Ida", token).get("/accounts").status() }
+
+test "a retried revocation or issue changes nothing, and no token is kept to answer it" {
+  had_token = each(false, true)
+  with_server(() => {
+    _ = admin().post("/accounts", `{"name":"Ida","role":"inspector"}`)
+    if had_token { _ = admin().post(token_path, "") }
+    expect admin_under("k1").delete(token_path).status() == 204
+    token = admin_under("k2").post(token_path, "").text_at("token")
+    kill()
+    start([])
+
+    expect admin_under("k1").delete(token_path).status() == 204 and status_with(token) == 200
+    retry = admin_under("k2").post(token_path, "")
+    expect is_refused(retry, 409, "already_done") and not retry.contains(token)
+    expect status_with(token) == 200
+
+    expect admin().delete(token_path).status() == 204
+    expect is_refused(admin_under("k2").post(token_path, ""), 409, "already_done")
+    expect status_with(token) == 401
+  })
+}
+
+test "of two issues at once under one key, one gets the working token, which a new key ends" {
   with_server(() => {
     _ = hire("Ida", :inspector)
-    retrying = admin().with_header("idempotency-key", "k")
-    tokens = List.filled_by(2, _ => retrying.post("/accounts/2/token", "").text_at("token"))
-    expect tokens[0] != tokens[1]
+    replies = simulate(only: [], () => {
+      tasks.map_index(2, _ => admin_under("k3").post(token_path, ""))
+    })
+
+    first = if replies[0].status() == 201 { 0 } else { 1 }
+    expect is_refused(replies[1 - first], 409, "already_done")
+    token = replies[first].text_at("token")
+    expect status_with(token) == 200
+
+    again = admin_under("k4").post(token_path, "")
+    expect again.status() == 201
+    expect status_with(token) == 401 and status_with(again.text_at("token")) == 200
   })
 }
 
