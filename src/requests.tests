@@ -1,6 +1,9 @@
-import server/scenarios { TestClient }
+import server/scenarios { TestClient, move_clock }
 import ./samples { every_row, reads, writes }
-import ./scenes { is_refused, with_crew }
+import ./scenes {
+  Crew, admin, is_refused, outcome, post_defect, post_repair, post_restriction, post_stretch,
+  patch_normal, with_crew,
+}
 
 with scenarios
 
@@ -54,6 +57,61 @@ test "a route either reads each part of a request, or refuses all of it" {
     for path in reads {
       check_extras(crew.dispatcher, "GET", path, "")
       expect crew.dispatcher.call("GET", path, no_fields).status() == 200
+    }
+  })
+}
+
+// ## Retries
+
+fn send_write(crew: Crew, at: Size, key: Str? = none) -> scenarios.Reply {
+  (role, method, path, body) = writes[at]
+  var client = crew.member(role)
+  if key is some(text) { client = client.with_header("idempotency-key", text) }
+  client.call(method, path, body)
+}
+
+// Every route has a sample, so this covers those that are added later.
+test "while its key lasts, no write is done twice, whichever other has been sent since" {
+  set_time_limit(120s)
+  since = each(0..writes.size)
+  with_crew(crew => {
+    firsts = List.filled_by(writes.size, at => send_write(crew, at, "key {at}"))
+    _ = (send_write(crew, since), patch_normal(40))
+    move_clock(24h - 1m)
+
+    before = every_row()
+    for at, first in firsts {
+      expect 200 <= first.status() <= 204
+      retry = send_write(crew, at, "key {at}")
+      expect every_row() == before
+      if first.contains(`"token"`) {
+        expect is_refused(retry, 409, "already_done")
+      } else {
+        expect retry.status() == first.status() and retry.body == first.body
+      }
+    }
+  })
+}
+
+test "a write that had nothing to do the first time isn't done by its retry" {
+  with_crew(crew => {
+    (ida, sam) = (crew.inspector, crew.supervisor.with_header("idempotency-key", "k"))
+    _ = (post_defect(ida, 12), post_restriction(ida, 1, 11, 13, 10))
+    expect outcome(post_stretch(sam, 10, 20)) == ([], [1])
+    _ = post_repair(ida, 1)
+    before = every_row()
+    expect outcome(post_stretch(sam, 10, 20)) == ([], [1]) and every_row() == before
+  })
+}
+
+test "a key lasts 24 hours, however often it's retried" {
+  with_crew(_ => {
+    retrying = admin().with_header("idempotency-key", "k")
+    _ = (retrying.patch("/tracks/1", `{"normal_mph":79}`), patch_normal(30))
+    for (pause, mph) in [(24h - 1m, 30), (2m, 79)] {
+      move_clock(pause)
+      expect retrying.patch("/tracks/1", `{"normal_mph":79}`).status() == 200
+      expect admin().get("/tracks/1").int_at("normal_mph") == mph
     }
   })
 }
