@@ -21,6 +21,7 @@
 15. A stretch's `lifted` names exactly what that call lifted, even when other lifts are sent at the same time.
 16. While a newly recorded temporary repair is holding, and its defect is unrepaired, a restriction that reaches the defect keeps trains to that repair's `mph` or less.
 17. Withdrawing a holding temporary repair leaves none of its defect's that were already recorded able to hold.
+18. While its key lasts, a retried write is never done twice.
 
 ## Other rules
 - A defect has to be on its track, which includes both ends.
@@ -41,7 +42,8 @@
 - A temporary repair that was recorded before rule 16 may have no restriction at or below its `mph`. It can still be approved and hold, and slows no train.
 - A withdrawal from before rule 17 ended only the one that it named, so its renewal can still be approved.
 - Expiry goes by the database's clock, as a scheduled start does. If that's set back to before `expires_at`, the temporary repair is no longer expired.
-- A retry under an `Idempotency-Key` gets its first reply, so the `status` in it may be out of date. If that was sent before records had `raises_restriction_ids`, it lacks them.
+- When a retry under an `Idempotency-Key` gets its first reply, the `status` in it may be out of date. If that was sent before records had `raises_restriction_ids`, it lacks them.
+- A token change from before rule 18 kept no key, so its first retry is still done.
 - For a track that was saved before `highest_normal_mph` was kept, that begins as its normal speed at the upgrade. A retry of a write from before then, under its `Idempotency-Key`, gets its first reply, which lacks that field.
 - Tracks with matching names that were saved before rule 10 stay separate tracks. A trip on one sees none of the other's restrictions.
 - A track's name and extent, and an account's name and role, never change. Someone with a new role or a misspelled name gets a new account.

@@ -89,7 +89,9 @@ Send `Authorization: Bearer TOKEN`. Every role can read, and each write is for o
 - **Records** name people by account id, as in `placed_by` and `lifted_by`.
 - **Lists** reply with up to 100 `items`, or `limit`. If there's a `next`, pass it as `after`.
 - **Anything else in a query or a body is refused,** and so is a blank filter. A route that takes no body accepts `{}`.
-- **A refusal** is JSON with an `error`, and often a `code` or a `field`. To retry a write safely, send an `Idempotency-Key` header.
+- **A refusal** is JSON with an `error`, and often a `code` or a `field`.
+- **To retry a write safely,** send an `Idempotency-Key` header. **Every key lasts 24 hours,** and after that a retry is done again. Until then it changes nothing, and gets the first reply. A write that was refused uses up no key, and a different request under a used one gets 409 `key_reused`.
+- **A retried token change** changes nothing either. A revocation gets 204. An issue gets 409 `already_done` and shows no token, so an admin who lost the reply issues again under a new key. Without a key, each is done every time that it's sent.
 
 ## Undoing a mistaken restriction
 **Inspectors: any recorded repair counts as real, whatever its description says.** The defect leaves `repaired=false` for good, and all of its restrictions can be lifted, the right ones too. Even a mistaken restriction needs that repair before it's lifted, so if the defect hasn't been mended, keep to this order:

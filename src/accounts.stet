@@ -15,9 +15,9 @@ pub fn add_routes(edit router: http.Router<Bearer>) {
   router.read("GET /accounts", list_accounts)
   router.read("GET /accounts/:id", show_account)
 
-  // A token is never stored, so a retry can't be sent the same one. It gets a new one.
-  router.change("POST /accounts/:id/token", replace_token, key: :ignored)
-  router.change("DELETE /accounts/:id/token", revoke_token, key: :ignored)
+  // The library keeps no reply that has a token, so a retried issue gets 409 `already_done`.
+  router.change("POST /accounts/:id/token", replace_token)
+  router.change("DELETE /accounts/:id/token", revoke_token)
 }
 
 data NewAccount is Json { name: Name, role: Role }

@@ -108,6 +108,21 @@ test "of two issues at once under one key, one gets the working token, which a n
   })
 }
 
+test "whatever fails, a retried issue gets a token only if the first try saved none" {
+  set_time_limit(5m)
+  with_server(() => {
+    ida = hire("Ida", :inspector)
+    issuing = simulate(() => admin_under("k").post(token_path, ""))
+
+    was_saved = ida.get("/accounts").status() == 401
+    retry = admin_under("k").post(token_path, "")
+    expect if was_saved { is_refused(retry, 409, "already_done") } else { retry.status() == 201 }
+    if issuing.end is :status(201) {
+      expect was_saved and status_with(issuing.text_at("token")) == 200
+    }
+  })
+}
+
 test "a lift that was still arriving when its token was revoked is refused" {
   with_crew(crew => {
     _ = post_defect(crew.inspector, 12)
