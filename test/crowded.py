@@ -18,13 +18,15 @@ COUNT = int(os.environ.get("RESTRICTIONS", 5000))
 LONGEST_DESCRIPTION = "\N{RAILWAY TRACK}" * 1000
 
 
-def call(token, path, body=None, copy=0):
+def call(token, path, body=None, copy=0, key=None):
     """Sends a GET, or a POST if there's a body. Returns the status and the reply."""
     request = urllib.request.Request(
         f"http://127.0.0.1:{PORTS[copy % 2]}{path}",
         data=None if body is None else json.dumps(body).encode(),
         headers={"authorization": f"Bearer {token}", "content-type": "application/json"},
     )
+    if key:
+        request.add_header("idempotency-key", key)
     try:
         with urllib.request.urlopen(request, timeout=60) as reply:
             return reply.status, json.load(reply)
@@ -50,6 +52,16 @@ def wait_until_up(copy):
 def hire(role):
     account = must(ADMIN, "/accounts", {"name": role, "role": role})
     return must(ADMIN, f"/accounts/{account['id']}/token", {})["token"]
+
+
+def race_to_issue(key):
+    """Both servers get the same request for a token, under one key."""
+    account = must(ADMIN, "/accounts", {"name": key, "role": "dispatcher"})
+    path = f"/accounts/{account['id']}/token"
+    with ThreadPoolExecutor(2) as pair:
+        replies = dict(pair.map(lambda copy: call(ADMIN, path, {}, copy, key), [0, 1]))
+    assert sorted(replies) == [201, 409] and b"already_done" in replies[409], replies
+    must(replies[201]["token"], "/tracks")
 
 
 def check():
@@ -97,6 +109,20 @@ def check():
             withdrawn = must(inspector, path + "/withdraw", {})
         assert approval.result()[0] == (200 if withdrawn["approved_by"] else 409)
 
+    def race_to_renew(restriction):
+        """Whichever wins, nothing is left holding afterward."""
+        holding, renewal = [record_temporary(restriction, 499) for _ in range(2)]
+        must(supervisor, holding + "/approve", {})
+        with ThreadPoolExecutor(1) as other:
+            approval = other.submit(call, supervisor, renewal + "/approve", {}, 1)
+            withdrawal = call(inspector, holding + "/withdraw", {})
+        replies = dict([approval.result(), withdrawal])
+        assert sorted(replies) == [200, 409], replies
+        code = json.loads(replies[409])["code"]
+        assert code == ("withdrawn" if withdrawal[0] == 200 else "superseded"), replies
+        if code == "superseded":
+            must(inspector, renewal + "/withdraw", {})
+
     def race_to_lift_track(repaired, unrepaired):
         """Both servers lift the whole track, while a few of its restrictions are lifted by id."""
         def ids(restrictions):
@@ -138,11 +164,13 @@ def check():
         assert [(s["mph"], s["to_milepost"] - s["from_milepost"]) for s in segments] == expected
 
     with ThreadPoolExecutor(16) as callers:
+        list(callers.map(race_to_issue, [f"key-{i}" for i in range(50)]))
         placed = list(callers.map(place, reversed(range(COUNT))))[::-1]
         check_speeds(placed)
         list(callers.map(race_to_lift, placed[:200]))
         check_speeds(placed[200:])
         list(callers.map(race_to_withdraw, placed[200:400]))
+        list(callers.map(race_to_renew, placed[400:600]))
         eased = list(callers.map(race_to_approve, placed[-1000:]))
         check_speeds(placed[200:-1000] + eased)
         list(callers.map(repair, placed[300:]))
