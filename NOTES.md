@@ -1,7 +1,7 @@
 # Notes
 
 ## Open questions about the spec
-- **What should lifting a stretch do with a restriction whose defect has no recorded repair?** The ticket lifts all that lie within the stretch, but SPEC.md and rule 4 forbid lifting that one. So it's left unlifted and shown in `remaining`, the others are lifted, and the reply is 200. The other choice is to refuse the whole call, but then one unrepaired defect would keep trains slow over all the finished work.
+- **Should rules 16 and 17 outlast the database's clock being set back?** Starts and expiries go by that clock, and so do these two. If it's set back to before a scheduled restriction's start, that restriction stops protecting a temporary repair that's holding. If it's set back to before the expiry of a renewal that had already expired at the withdrawal, that renewal is pending again. Closing those gaps would mean counting only unscheduled restrictions, and withdrawing expired renewals too.
 
 ## Rules that must always hold
 1. A train is never given more than the present normal speed, or than the limit of any restriction in force on that ground, whatever the normal speed was when it was placed. A restriction's limit is its `mph`, or while it's eased, the higher of that and the temporary repair's. Every rule about speeds, segments, causes and ties goes by that limit.
@@ -47,5 +47,6 @@
 - For a track that was saved before `highest_normal_mph` was kept, that begins as its normal speed at the upgrade. A retry of a write from before then, under its `Idempotency-Key`, gets its first reply, which lacks that field.
 - Tracks with matching names that were saved before rule 10 stay separate tracks. A trip on one sees none of the other's restrictions.
 - A track's name and extent, and an account's name and role, never change. Someone with a new role or a misspelled name gets a new account.
+- Restoring a backup undoes all that was saved since, including withdrawals and revocations.
 - Ids rise, but may skip numbers, so a gap doesn't mean that a record was lost.
 - A name has 1 to 100 characters, and a description 1 to 1,000. Neither can be blank or contain a NUL.

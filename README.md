@@ -176,12 +176,15 @@ Reading the request and writing the JSON are only tested too. So is that `as_of`
 
 The database doesn't know who is calling. That each of those names the caller is **checked on every call** by this server, in src/access.stet.
 
-**Only tested,** besides the above: who may call each route, that a lift leaves the other restrictions in force, a temporary repair's status and what that refuses, that every route refuses what it doesn't read, that text is saved exactly as it was sent, that a start within 90 days and a name that matches no other are accepted, the order of refusals, and that no reply depends on someone else's token.
-- The server is compared with a stretch-by-stretch model, through placings, repairs, lifts by id and by stretch, temporary repairs, approvals, withdrawals, changes of normal speed, passing time and restarts. That test also checks that lifting a stretch changes no speed outside it, or for an unrepaired defect.
+**Only tested,** besides the above: who may call each route, that a lift leaves the other restrictions in force, a temporary repair's status and what that refuses, that trains keep to a holding one's speed, which ones a withdrawal ends, what's in `raises_restriction_ids`, that a retry isn't done twice, that every route refuses what it doesn't read, that text is saved exactly as it was sent, that a start within 90 days and a name that matches no other are accepted, the order of refusals, and that no reply depends on someone else's token.
+- The server is compared with a stretch-by-stretch model, through placings, repairs, lifts by id and by stretch, temporary repairs, approvals, withdrawals, changes of normal speed, passing time and restarts. That test also checks that lifting a stretch changes no speed outside it, or for an unrepaired defect. It checks too that trains keep to a holding temporary repair's speed at its unrepaired defect, that none of the defect's can be made to hold once that's withdrawn, and that no restriction is eased unless the approved record named it.
+- Every write is retried under its key after each other write, and has to change nothing.
 - Generated cases try histories of normal speeds, starts in any time zone, and spellings of tracks' names.
-- Other tests race lifts by id and by stretch, two matching names, two approvals, an approval against a withdrawal, a placing against a temporary repair, either of those against its defect's repair, each record's write against the end of its token, and writes against a dispatcher's reads. They also try crashes, a lost database, generated requests, and upgrades from earlier releases' tables, including ones with matching names and a distant start.
-- A script runs two real servers with 5,000 restrictions on one track, and races approvals, withdrawals and lifts of the whole track between them.
+- Other tests race lifts by id and by stretch, two matching names, two approvals, an approval against a withdrawal, a withdrawal against its renewal's recording or approval, two issues of a token under one key, a placing against a temporary repair, either of those against its defect's repair, each record's write against the end of its token, and writes against a dispatcher's reads. They also try crashes, a lost database, generated requests, and upgrades from earlier releases' tables, including ones with matching names, a distant start and older temporary repairs.
+- A script runs two real servers with 5,000 restrictions on one track, and races issues of a token, approvals, withdrawals and lifts of the whole track between them.
 
 The work for a trip grows with the square of the unlifted restrictions on it. With the longest descriptions, 10,000 took about a second, and 20,000 nested ones ran out of memory and got a 507. With short descriptions, 40,000 took 8 s, and 100,000 got a 504 after 30 s. Such a trip has to be asked for in parts. Other requests were still answered within 0.1 s. Easing 10,000 nested restrictions took 0.4 s with five temporary repairs on record for each, and 1.5 s when they all shared one defect that had 1,000.
+
+A temporary repair's record grows with the restrictions that it raises. With 100,000, recording, approving and withdrawing each took under a second. A page of 100 records took 2 s with 10,000 each. With 100,000 each it got a 500, and needed a lower `limit`. Withdrawing 100,000 pending ones along with a holding one took 2 s.
 
 Lifting a stretch took 0.03 s for 150 restrictions, 0.8 s for 10,000 and 9 s for 100,000. While an inspector kept writing to that track, 10,000 took 1.8 s and held those writes up for 0.8 s, and 40,000 got a 503 with nothing lifted. A reply of over 1 MiB, or about 4,600 records, isn't kept for a retry under its `Idempotency-Key`, which gets 409 `already_done`.

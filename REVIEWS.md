@@ -1,4 +1,5 @@
 # Reviews
+Each describes the program at its own commit. The owner has since settled every question in these two, and README.md and NOTES.md say what holds today.
 
 ## 2027-01-06, at 3c15b37
 **No bug was found.**
