@@ -1,8 +1,5 @@
 # Notes
 
-## Open questions about the spec
-- **Should rules 16 and 17 outlast the database's clock being set back?** Starts and expiries go by that clock, and so do these two. If it's set back to before a scheduled restriction's start, that restriction stops protecting a temporary repair that's holding. If it's set back to before the expiry of a renewal that had already expired at the withdrawal, that renewal is pending again. Closing those gaps would mean counting only unscheduled restrictions, and withdrawing expired renewals too.
-
 ## Rules that must always hold
 1. A train is never given more than the present normal speed, or than the limit of any restriction in force on that ground, whatever the normal speed was when it was placed. A restriction's limit is its `mph`, or while it's eased, the higher of that and the temporary repair's. Every rule about speeds, segments, causes and ties goes by that limit.
 2. A train is never slowed without a reason: each slow stretch names the restriction and the defect responsible, and normal speed returns where no restriction remains.
@@ -23,6 +20,8 @@
 17. Withdrawing a holding temporary repair leaves none of its defect's that were already recorded able to hold.
 18. While its key lasts, a retried write is never done twice.
 
+Starts and expiries go by the database's clock, and so do rules 16 and 17. README.md says what follows if it's set back.
+
 ## Other rules
 - A defect has to be on its track, which includes both ends.
 - A restriction has to lie on its defect's track, and reach the defect's milepost (either end will do).
@@ -41,12 +40,10 @@
 - A pending temporary repair can still be approved after its defect's repair.
 - A temporary repair that was recorded before rule 16 may have no restriction at or below its `mph`. It can still be approved and hold, and slows no train.
 - A withdrawal from before rule 17 ended only the one that it named, so its renewal can still be approved.
-- Expiry goes by the database's clock, as a scheduled start does. If that's set back to before `expires_at`, the temporary repair is no longer expired.
 - When a retry under an `Idempotency-Key` gets its first reply, the `status` in it may be out of date. If that was sent before records had `raises_restriction_ids`, it lacks them.
 - A token change from before rule 18 kept no key, so its first retry is still done.
 - For a track that was saved before `highest_normal_mph` was kept, that begins as its normal speed at the upgrade. A retry of a write from before then, under its `Idempotency-Key`, gets its first reply, which lacks that field.
 - Tracks with matching names that were saved before rule 10 stay separate tracks. A trip on one sees none of the other's restrictions.
 - A track's name and extent, and an account's name and role, never change. Someone with a new role or a misspelled name gets a new account.
-- Restoring a backup undoes all that was saved since, including withdrawals and revocations.
 - Ids rise, but may skip numbers, so a gap doesn't mean that a record was lost.
 - A name has 1 to 100 characters, and a description 1 to 1,000. Neither can be blank or contain a NUL.

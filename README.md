@@ -11,6 +11,10 @@ Postgres 14 or later has to be installed. This builds the server and runs it at 
 
 For production, build with `stet release`, and set `DATABASE_URL`, `ADMIN_TOKEN`, and if need be `HOST`, `PORT` and `HOSTS` (the names that it answers to). It creates its own tables, and several copies can share a database.
 
+**Admin: starts and expiries go by the database's clock, so don't let it be set back.** If it goes back to before a scheduled restriction's start, that restriction is no longer in force, even if it was the one that kept trains to a holding temporary repair's speed. If it goes back to before a temporary repair's expiry, that one is no longer expired. So a renewal that had already expired when the holding one was withdrawn is pending again.
+
+**Admin: restoring a backup undoes all that was saved since.** That brings back withdrawn temporary repairs and revoked tokens, so have them withdrawn and revoked again.
+
 ## An example
 This needs curl and jq.
 
