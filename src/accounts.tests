@@ -1,6 +1,9 @@
 import tasks
-import server/scenarios { TestClient, anonymous, kill, start, wait }
+import server/scenarios { TestClient, anonymous, becomes_true, checkpoint, kill, start, wait }
+import server/test_db
 import server/two_worlds
+import ./database
+import ./main
 import ./scenes {
   admin, hire, is_refused, listed, post_defect, post_repair, post_restriction, post_track,
   with_crew, with_server, with_token,
@@ -47,6 +50,23 @@ test "no stored token has the admin's rights" {
     )
     expect admin().post("/accounts/1/token", "").status() == 404
     expect hire("Sam", :supervisor).post("/accounts/2/token", "").status() == 403
+  })
+}
+
+fn check_start_is_refused(settings: [Text]) {
+  since = checkpoint()
+  start(settings)
+  expect since.exit_codes() == [2] and since.was_logged("ADMIN_TOKEN")
+}
+
+test "the server starts only with an ADMIN_TOKEN of at least 16 bytes" {
+  test_db.run(main.main, database.Migrations.steps, autostart: false, () => {
+    check_start_is_refused([])
+    check_start_is_refused(["ADMIN_TOKEN={"x".repeat(15)}"])
+
+    token = "x".repeat(16)
+    start(["ADMIN_TOKEN={token}"])
+    expect becomes_true(10s, () => with_token("admin", token).get("/accounts").end is :status(200))
   })
 }
 

@@ -1,5 +1,6 @@
+import json
 import server/scenarios
-import ./scenes { is_refused, listed, post_defect, post_track, with_crew }
+import ./scenes { is_refused, listed, post_defect, post_track, with_crew, with_defect_at }
 
 with scenarios
 
@@ -26,5 +27,23 @@ test "a defect has to be on its track" {
     expect post_defect(crew.inspector, 15).status() == 201
     expect post_defect(crew.inspector, 20, branch).status() == 201
     expect listed("/defects") == [1, 2, 3] and listed("/defects?track_id={branch}") == [1, 3]
+  })
+}
+
+test "defects are listed up to 100 at a time" {
+  with_defect_at(11, crew => {
+    dee = crew.dispatcher
+    for _ in 0..100 { _ = post_defect(crew.inspector, 11) }
+    first = dee.get("/defects")
+    expect first.int_at("items.size") == 100
+
+    last = dee.get("/defects?after={first.text_at("next")}")
+    expect last.int_at("items.size") == 1 and json.parse(last.body).at("next").opt_text() is none
+
+    expect dee.get("/defects?limit=100").int_at("items.size") == 100
+    for limit in [0, 101] {
+      reply = dee.get("/defects?limit={limit}")
+      expect reply.status() == 400 and reply.text_at("field") == "limit"
+    }
   })
 }

@@ -1,8 +1,8 @@
-import server/scenarios { TestClient, move_clock }
+import server/scenarios { TestClient, anonymous, move_clock }
 import ./samples { every_row, reads, writes }
 import ./scenes {
   Crew, admin, is_refused, outcome, post_defect, post_repair, post_restriction, post_stretch,
-  patch_normal, with_crew,
+  patch_normal, with_crew, with_defect_at, with_token, post_lift, listed,
 }
 
 with scenarios
@@ -61,6 +61,31 @@ test "a route either reads each part of a request, or refuses all of it" {
   })
 }
 
+test "only the health check needs no token, and it ignores its query" {
+  with_defect_at(11, _ => {
+    stranger = with_token("stranger", "a token that was never issued")
+    replies = [
+      anonymous().get("/healthz"),
+      stranger.get("/healthz"),
+      anonymous().get("/healthz?probe=1"),
+    ]
+    for reply in replies { expect reply.status() == 200 and reply.body == "ok" }
+    expect anonymous().get("/tracks").status() == 401
+  })
+}
+
+test "a body may have 65,536 bytes and no more, even where the route takes none" {
+  with_defect_at(11, crew => {
+    (ida, finding) = (crew.inspector, `{"milepost":11,"description":"cracked rail"}`)
+    expect ida.post("/tracks/1/defects", finding.pad_end(65_536)).status() == 201
+    expect ida.post("/tracks/1/defects", finding.pad_end(65_537)).status() == 413
+
+    _ = (post_restriction(ida, 1, 10, 12, 10), post_repair(ida, 1))
+    expect crew.supervisor.post("/restrictions/1/lift", `{}`.pad_end(65_537)).status() == 413
+    expect listed("/restrictions?lifted=true") == []
+  })
+}
+
 // ## Retries
 
 fn send_write(crew: Crew, at: Size, key: Str? = none) -> scenarios.Reply {
@@ -101,6 +126,19 @@ test "a write that had nothing to do the first time isn't done by its retry" {
     _ = post_repair(ida, 1)
     before = every_row()
     expect outcome(post_stretch(sam, 10, 20)) == ([], [1]) and every_row() == before
+  })
+}
+
+test "a refused write uses up no key, and a retry of the one that worked gets its reply" {
+  with_defect_at(11, crew => {
+    retrying = crew.supervisor.with_header("idempotency-key", "k")
+    _ = post_restriction(crew.inspector, 1, 10, 12, 10)
+    expect is_refused(post_lift(retrying, 1), 409, "not_repaired")
+
+    _ = post_repair(crew.inspector, 1)
+    (lifted, retry) = (post_lift(retrying, 1), post_lift(retrying, 1))
+    expect lifted.status() == 200 and retry.status() == 200 and retry.body == lifted.body
+    expect is_refused(post_lift(crew.supervisor, 1), 409, "already_lifted")
   })
 }
 

@@ -172,6 +172,17 @@ test "a restriction that's placed under a lowered normal speed governs once that
   })
 }
 
+test "a restriction at the old normal speed can be placed only once that's been raised" {
+  with_defect_at(11, crew => {
+    (ida, trip) = (crew.inspector, "?from_milepost=10&to_milepost=12")
+    expect is_refused(post_restriction(ida, 1, 10, 12, 60), 400, "not_slower")
+    _ = patch_normal(79)
+    expect profile(crew, trip) == "10-12 at 79"
+    expect post_restriction(ida, 1, 10, 12, 60).status() == 201
+    expect profile(crew, trip) == "10-12 at 60 #1"
+  })
+}
+
 type SpeedChanges = List<NormalMph> where it.size <= 4
 
 test "at no speed that a track has had is a train given more than an inspector asked for" (
@@ -342,6 +353,21 @@ test "an approved temporary repair lets trains move, and the defect still needs 
     expect is_refused(post_temporary(ida, 1, 10), 409, "already_repaired")
     expect post_lift(sam, 1).status() == 200
     expect profile(crew, short_trip) == "29-31 at 60"
+  })
+}
+
+test "a pending temporary repair can be approved and withdrawn after its defect's repair" {
+  with_defect_at(11, crew => {
+    (ida, trip) = (crew.inspector, "?from_milepost=10&to_milepost=12")
+    _ = (post_restriction(ida, 1, 10, 12, 0), post_temporary(ida, 1, 25), post_repair(ida, 1))
+    expect profile(crew, trip) == "10-12 at 0 #1"
+
+    approved = post_approval(crew.supervisor, 1)
+    expect approved.status() == 200 and approved.text_at("status") == "holding"
+    expect profile(crew, trip) == "10-12 at 25 #1+1"
+
+    expect post_withdrawal(ida, 1).status() == 200
+    expect profile(crew, trip) == "10-12 at 0 #1"
   })
 }
 
