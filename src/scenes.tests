@@ -2,11 +2,13 @@
 // and a clock that starts on 2027-03-01 just after 09:00 UTC.
 import json
 import sql
+import tasks
 import time
 import server/db { Schema }
-import server/scenarios { Reply, TestClient, as_user }
+import server/scenarios { Reply, TestClient, as_user, wait }
 import server/test_db
 import ./access { Role }
+import ./briefing { CauseView, SegmentView }
 import ./database
 import ./main
 import ./values { Miles }
@@ -191,6 +193,28 @@ pub fn statuses() -> List<Text> {
   listed("/temporary-repairs").map(id => admin().get("/temporary-repairs/{id}").text_at("status"))
 }
 
+data Speeds is json.Json { segments: List<SegmentView> }
+
+// Describes a trip on track 1, with the ids of each segment's restrictions. "#1+2" is restriction
+// 1, as eased by temporary repair 2.
+pub fn profile(crew: Crew, query: Str = "") -> Text {
+  speeds = json.decode<Speeds>(crew.dispatcher.get("/tracks/1/speeds{query}").body)
+  speeds.segments
+    .map(segment => {
+      from = segment.from_milepost.text().without_trailing_zeros()
+      to = segment.to_milepost.text().without_trailing_zeros()
+      ids = segment.causes.map(label).join("")
+      "{from}-{to} at {segment.mph}{ids}"
+    })
+    .join(", ")
+}
+
+fn label(cause: CauseView) -> Text {
+  expect (cause.temporary_repair_id is none) == (cause.eased_until is none)
+  id = cause.temporary_repair_id else return " #{cause.restriction_id}"
+  " #{cause.restriction_id}+{id}"
+}
+
 // Holds a lock in the database, and returns whether a request was waiting for it when it let go. A
 // transaction can't sleep, so it keeps asking.
 pub fn lock_until(lock: Sql, release: Moment) -> Bool {
@@ -204,4 +228,25 @@ pub fn lock_until(lock: Sql, release: Moment) -> Bool {
         is not none
     })
   }
+}
+
+// Holds up one of Ida's writes once it has its id and its time, since a foreign key needs her
+// account's row, and runs `overtake` meanwhile.
+pub fn overtaken(write: fn() -> Reply, overtake: fn()) -> Reply {
+  release = Clock.now() + 500ms
+  (was_held, reply, _) = tasks.all(
+    () => lock_until("select 1 from account where id = 2 for update", release),
+    () => {
+      wait(100ms)
+      write()
+    },
+    () => {
+      wait(300ms)
+      overtake()
+      expect Clock.now() < release
+    },
+  )
+
+  expect was_held
+  reply
 }

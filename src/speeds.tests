@@ -2,10 +2,9 @@ import sql
 import tasks
 import server/scenarios { kill, move_clock, set_peer, start, wait }
 import ./scenes {
-  Crew, admin, from_now, hire, is_refused, listed, lock_until, patch_normal, post_approval,
-  post_defect, post_lift, post_repair, post_restriction, post_temporary, post_track,
-  post_withdrawal, statuses, with_crew, with_defect, outcome, post_stretch, with_work_done,
-  with_defect_at, with_broken_rail, raised_ids,
+  Crew, admin, from_now, is_refused, listed, lock_until, outcome, patch_normal, post_approval,
+  post_defect, post_lift, post_repair, post_restriction, post_stretch, post_temporary, post_track,
+  profile, statuses, with_crew, with_defect, with_defect_at, with_work_done,
 }
 import ./values { Miles, NormalMph }
 
@@ -20,26 +19,6 @@ fn slow(crew: Crew, from: Miles, to: Miles, mph: Int, starts_at: Str? = none) {
 fn clear(crew: Crew, id: Int) {
   _ = post_repair(crew.inspector, id)
   expect post_lift(crew.supervisor, id).status() == 200
-}
-
-// Describes a trip on track 1, with the ids of each segment's restrictions. "#1+2" is restriction
-// 1, as eased by temporary repair 2.
-fn profile(crew: Crew, query: Str = "") -> Text {
-  speeds = json.decode<Speeds>(crew.dispatcher.get("/tracks/1/speeds{query}").body)
-  speeds.segments
-    .map(segment => {
-      from = segment.from_milepost.text().without_trailing_zeros()
-      to = segment.to_milepost.text().without_trailing_zeros()
-      ids = segment.causes.map(label).join("")
-      "{from}-{to} at {segment.mph}{ids}"
-    })
-    .join(", ")
-}
-
-fn label(cause: briefing.CauseView) -> Text {
-  expect (cause.temporary_repair_id is none) == (cause.eased_until is none)
-  id = cause.temporary_repair_id else return " #{cause.restriction_id}"
-  " #{cause.restriction_id}+{id}"
 }
 
 test "a segment names the restriction and the defect responsible" {
@@ -320,368 +299,6 @@ test "with the database down, a dispatcher gets an error and not the normal spee
     expect crew.dispatcher.get("/tracks/1/speeds").status() == 503
     set_peer("sql", :ok)
     expect profile(crew) == "0-100 at 10 #1"
-  })
-}
-
-// ## Temporary repairs
-
-const short_trip: Str = "?from_milepost=29&to_milepost=31"
-const long_trip: Str = "?from_milepost=28&to_milepost=32"
-
-fn record_and_approve(crew: Crew, mph: Int, expires_at: Str? = none) {
-  id = post_temporary(crew.inspector, 1, mph, expires_at).int_at("id")
-  expect post_approval(crew.supervisor, id).status() == 200
-}
-
-test "an approved temporary repair lets trains move, and the defect still needs its repair" {
-  with_broken_rail(crew => {
-    (ida, sam, dee) = (crew.inspector, crew.supervisor, crew.dispatcher)
-    recorded = post_temporary(ida, 1, 10)
-    expect profile(crew, short_trip) == "29-31 at 0 #1"
-    _ = post_approval(sam, 1)
-    kill()
-    start([])
-    expect profile(crew, short_trip) == "29-31 at 10 #1+1"
-    expect dee.get("/tracks/1/speeds{short_trip}").text_at("segments.0.causes.0.eased_until")
-      == recorded.text_at("expires_at")
-    expect dee.get("/restrictions/1").int_at("mph") == 0
-    expect is_refused(post_lift(sam, 1), 409, "not_repaired")
-    expect listed("/defects?repaired=false") == [1]
-
-    expect post_repair(ida, 1).status() == 201
-    expect profile(crew, short_trip) == "29-31 at 10 #1+1"
-    expect is_refused(post_temporary(ida, 1, 10), 409, "already_repaired")
-    expect post_lift(sam, 1).status() == 200
-    expect profile(crew, short_trip) == "29-31 at 60"
-  })
-}
-
-test "a pending temporary repair can be approved and withdrawn after its defect's repair" {
-  with_defect_at(11, crew => {
-    (ida, trip) = (crew.inspector, "?from_milepost=10&to_milepost=12")
-    _ = (post_restriction(ida, 1, 10, 12, 0), post_temporary(ida, 1, 25), post_repair(ida, 1))
-    expect profile(crew, trip) == "10-12 at 0 #1"
-
-    approved = post_approval(crew.supervisor, 1)
-    expect approved.status() == 200 and approved.text_at("status") == "holding"
-    expect profile(crew, trip) == "10-12 at 25 #1+1"
-
-    expect post_withdrawal(ida, 1).status() == 200
-    expect profile(crew, trip) == "10-12 at 0 #1"
-  })
-}
-
-test "a temporary repair raises only its own defect's lower limits, and ties go by the new limit" {
-  with_broken_rail(crew => {
-    ida = crew.inspector
-    _ = (post_restriction(ida, 1, 28, 32, 40), post_defect(ida, 30.5))
-    _ = (post_restriction(ida, 2, 30, 31.5, 25), post_restriction(ida, 2, 30.4, 30.6, 10))
-    record_and_approve(crew, 25)
-    expect profile(crew, long_trip)
-      == "28-29 at 40 #2, 29-30.4 at 25 #1+1, 30.4-30.6 at 10 #4, 30.6-31.5 at 25 #1+1 #3, "
-        + "31.5-32 at 40 #2"
-    reply = crew.dispatcher.get("/tracks/1/speeds{long_trip}")
-    expect reply.json_at("segments.3.causes.0.to_milepost") == "31.000"
-
-    _ = patch_normal(25)
-    expect profile(crew, long_trip) == "28-30.4 at 25, 30.4-30.6 at 10 #4, 30.6-32 at 25"
-  })
-}
-
-test "an easing covers scheduled restrictions, and counts only for a trip that ends before it" {
-  with_broken_rail(crew => {
-    _ = post_restriction(crew.inspector, 1, 28, 32, 5, from_now(2h))
-    record_and_approve(crew, 10, "2027-03-02T09:00:00Z")
-    expect profile(crew, long_trip) == "28-29 at 60, 29-31 at 10 #1+1, 31-32 at 60"
-    for until in ["2027-03-02T08:59:59Z", "2027-03-02T08:59:59.999999Z"] {
-      expect profile(crew, "{long_trip}&until={until}") == "28-32 at 10 #2+1 #1+1 #2+1"
-    }
-
-    not_eased = "28-29 at 5 #2, 29-31 at 0 #1, 31-32 at 5 #2"
-    expect profile(crew, "{long_trip}&until=2027-03-02T09:00:00Z") == not_eased
-    move_clock(24h)
-    expect profile(crew, long_trip) == not_eased
-    expect profile(crew, "{long_trip}&until=2027-03-01T12:00:00Z") == not_eased
-    expect statuses() == ["expired"]
-    expect is_refused(post_withdrawal(crew.inspector, 1), 409, "expired")
-  })
-}
-
-test "a restriction that's placed after a temporary repair isn't eased, whatever the clock says" {
-  clock_change = each(0h, -1h)
-  with_broken_rail(crew => {
-    (ida, sam) = (crew.inspector, crew.supervisor)
-    _ = post_temporary(ida, 1, 25)
-    move_clock(clock_change)
-    _ = (post_restriction(ida, 1, 29.5, 30.5, 5), post_approval(sam, 1))
-    partly_eased = "29-29.5 at 25 #1+1, 29.5-30.5 at 5 #2, 30.5-31 at 25 #1+1"
-    expect profile(crew, short_trip) == partly_eased
-
-    move_clock(clock_change)
-    _ = post_temporary(ida, 1, 10)
-    expect profile(crew, short_trip) == partly_eased
-    _ = post_approval(sam, 2)
-    expect profile(crew, short_trip) == "29-31 at 10 #1+2"
-    expect statuses() == ["superseded", "holding"]
-
-    _ = post_withdrawal(ida, 2)
-    expect profile(crew, short_trip) == "29-31 at 0 #1"
-    expect is_refused(post_withdrawal(ida, 1), 409, "superseded")
-  })
-}
-
-test "a temporary repair's record names the restrictions that it raises, and that never changes" {
-  with_defect_at(11, crew => {
-    (ida, sam, trip) = (crew.inspector, crew.supervisor, "?from_milepost=10&to_milepost=12")
-    _ = (post_restriction(ida, 1, 10, 12, 10), post_restriction(ida, 1, 10, 12, 0, from_now(2h)))
-    for mph in [25, 40] { _ = post_restriction(ida, 1, 10, 12, mph) }
-    expect raised_ids(post_temporary(ida, 1, 25)) == [1, 2]
-
-    _ = post_restriction(ida, 1, 10, 12, 0)
-    expect raised_ids(post_approval(sam, 1)) == [1, 2]
-    expect profile(crew, trip) == "10-12 at 0 #5"
-
-    expect raised_ids(post_temporary(ida, 1, 25)) == [1, 2, 5]
-    _ = post_approval(sam, 2)
-    expect profile(crew, "{trip}&until={from_now(3h).percent_encode()}") == "10-12 at 25 #1+2"
-
-    _ = post_repair(ida, 1)
-    expect post_lift(sam, 1).status() == 200
-    expect raised_ids(sam.get("/temporary-repairs/1")) == [1, 2]
-    expect raised_ids(sam.get("/temporary-repairs/2")) == [1, 2, 5]
-    list = sam.get("/temporary-repairs")
-    expect list.json_at("items.0.raises_restriction_ids") == "[1,2]"
-    expect list.json_at("items.1.raises_restriction_ids") == "[1,2,5]"
-  })
-}
-
-test "withdrawing a pending temporary repair leaves the one that's holding" {
-  with_broken_rail(crew => {
-    record_and_approve(crew, 10)
-    _ = (post_temporary(crew.inspector, 1, 40), post_withdrawal(crew.inspector, 2))
-    expect profile(crew, short_trip) == "29-31 at 10 #1+1"
-  })
-}
-
-test "withdrawing a holding temporary repair withdraws its defect's pending ones, and no others" {
-  with_defect_at(11, crew => {
-    (ida, sam, trip) = (crew.inspector, crew.supervisor, "?from_milepost=10&to_milepost=12")
-    _ = post_restriction(ida, 1, 10, 12, 0)
-    record_and_approve(crew, 25)
-    for mph in [40, 10] { _ = post_temporary(ida, 1, mph) }
-    _ = (post_defect(ida, 30), post_restriction(ida, 2, 29, 31, 0), post_temporary(ida, 2, 10))
-
-    withdrawal = post_withdrawal(hire("Ian", :inspector), 1)
-    expect withdrawal.status() == 200 and withdrawal.body == ida.get("/temporary-repairs/1").body
-    expect is_refused(post_approval(sam, 2), 409, "withdrawn")
-    expect statuses() == ["withdrawn", "withdrawn", "withdrawn", "pending"]
-    for id in [1, 2, 3] {
-      record = ida.get("/temporary-repairs/{id}")
-      expect record.int_at("withdrawn_by") == 5
-      expect record.text_at("withdrawn_at") == withdrawal.text_at("withdrawn_at")
-      expect record.json_at("approved_by") == if id == 1 { "3" } else { "null" }
-    }
-
-    expect profile(crew, trip) == "10-12 at 0 #1"
-
-    record_and_approve(crew, 10)
-    _ = (post_temporary(ida, 1, 25), post_temporary(ida, 1, 25), post_withdrawal(ida, 6))
-    expect statuses()[4..] == ["holding", "withdrawn", "pending"]
-    expect profile(crew, trip) == "10-12 at 10 #1+5"
-  })
-}
-
-test "a withdrawal leaves the records of temporary repairs that had already ended" {
-  with_broken_rail(crew => {
-    ida = crew.inspector
-    _ = post_temporary(ida, 1, 10)
-    record_and_approve(crew, 25)
-    _ = (post_temporary(ida, 1, 40, from_now(1h)), post_temporary(ida, 1, 40))
-    earlier = post_withdrawal(ida, 4)
-    move_clock(1h)
-    expect post_withdrawal(hire("Ian", :inspector), 2).status() == 200
-    expect statuses() == ["superseded", "withdrawn", "expired", "withdrawn"]
-    expect ida.get("/temporary-repairs/4").body == earlier.body
-  })
-}
-
-test "when a withdrawal races its renewal's approval, just one of them succeeds" {
-  set_time_limit(120s)
-  head_start = 10ms * each(-1..=1)
-  with_defect_at(11, crew => {
-    _ = post_restriction(crew.inspector, 1, 10, 12, 0)
-    record_and_approve(crew, 25)
-    _ = post_temporary(crew.inspector, 1, 40)
-    (approval, withdrawal) = simulate(
-      only: [],
-      () => tasks.all(
-        () => {
-          wait(10ms - head_start)
-          post_approval(crew.supervisor, 2)
-        },
-        () => {
-          wait(10ms)
-          post_withdrawal(crew.inspector, 1)
-        },
-      ),
-    )
-
-    speeds = profile(crew, "?from_milepost=10&to_milepost=12")
-    if withdrawal.status() == 200 {
-      expect is_refused(approval, 409, "withdrawn") and speeds == "10-12 at 0 #1"
-    } else {
-      expect is_refused(withdrawal, 409, "superseded")
-      expect approval.status() == 200 and speeds == "10-12 at 40 #1+2"
-    }
-  })
-}
-
-test "recording a slower temporary repair slows no train, but a withdrawal or a placing does" {
-  with_broken_rail(crew => {
-    record_and_approve(crew, 25)
-    expect post_temporary(crew.inspector, 1, 10).status() == 201
-    expect profile(crew, short_trip) == "29-31 at 25 #1+1"
-
-    _ = post_restriction(crew.inspector, 1, 29, 31, 10)
-    expect profile(crew, short_trip) == "29-31 at 10 #2"
-    _ = post_withdrawal(crew.inspector, 1)
-    expect profile(crew, short_trip) == "29-31 at 0 #1"
-  })
-}
-
-test "a withdrawal that races the approval always ends the temporary repair" {
-  set_time_limit(120s)
-  head_start = 10ms * each(-1..=1)
-  with_broken_rail(crew => {
-    _ = post_temporary(crew.inspector, 1, 10)
-    (approval, withdrawal) = simulate(
-      only: [],
-      () => tasks.all(
-        () => {
-          wait(10ms - head_start)
-          post_approval(crew.supervisor, 1)
-        },
-        () => {
-          wait(10ms)
-          post_withdrawal(crew.inspector, 1)
-        },
-      ),
-    )
-
-    expect withdrawal.status() == 200
-    was_approved = withdrawal.json_at("approved_by") == "3"
-    expect if was_approved {
-      approval.status() == 200
-    } else {
-      is_refused(approval, 409, "withdrawn")
-    }
-
-    expect statuses() == ["withdrawn"] and profile(crew, short_trip) == "29-31 at 0 #1"
-  })
-}
-
-test "when two temporary repairs are approved at once, the later one holds" {
-  set_time_limit(120s)
-  with_broken_rail(crew => {
-    for mph in [25, 10] { _ = post_temporary(crew.inspector, 1, mph) }
-    (earlier, later) = simulate(only: [], () => {
-      tasks.all(() => post_approval(crew.supervisor, 1), () => post_approval(crew.supervisor, 2))
-    })
-
-    expect earlier.status() == 200 or is_refused(earlier, 409, "superseded")
-    expect later.status() == 200
-    expect statuses() == ["superseded", "holding"]
-    expect profile(crew, short_trip) == "29-31 at 10 #1+2"
-  })
-}
-
-// Holds up one of Ida's writes once it has its id and its time, since a foreign key needs her
-// account's row, and runs `overtake` meanwhile.
-fn overtaken(write: fn() -> scenarios.Reply, overtake: fn()) -> scenarios.Reply {
-  release = Clock.now() + 500ms
-  (was_held, reply, _) = tasks.all(
-    () => lock_until("select 1 from account where id = 2 for update", release),
-    () => {
-      wait(100ms)
-      write()
-    },
-    () => {
-      wait(300ms)
-      overtake()
-      expect Clock.now() < release
-    },
-  )
-
-  expect was_held
-  reply
-}
-
-test "a restriction that's still being saved when a temporary repair is recorded isn't eased" {
-  with_broken_rail(crew => {
-    ian = hire("Ian", :inspector)
-    placing = overtaken(
-      () => post_restriction(crew.inspector, 1, 29, 31, 5),
-      () => {
-        expect post_restriction(ian, 1, 29, 31, 1).int_at("id") == 3
-        _ = post_temporary(ian, 1, 25)
-      },
-    )
-
-    expect raised_ids(post_approval(crew.supervisor, 1)) == [1, 3]
-    expect profile(crew, short_trip) == "29-31 at 5 #{placing.int_at("id")}"
-  })
-}
-
-test "a temporary repair that's overtaken by its defect's repair is refused" {
-  with_broken_rail(crew => {
-    ian = hire("Ian", :inspector)
-    recording =
-      overtaken(() => post_temporary(crew.inspector, 1, 10), () => { _ = post_repair(ian, 1) })
-    expect is_refused(recording, 409, "already_repaired") and statuses() == []
-  })
-}
-
-test "a temporary repair isn't superseded by an approval that came before it was saved" {
-  with_broken_rail(crew => {
-    other_crew = Crew { ..crew, inspector: hire("Ian", :inspector) }
-    recording = overtaken(
-      () => post_temporary(crew.inspector, 1, 10),
-      () => record_and_approve(other_crew, 25),
-    )
-    expect statuses() == ["holding", "pending"]
-
-    id = recording.int_at("id")
-    _ = post_approval(crew.supervisor, id)
-    expect profile(crew, short_trip) == "29-31 at 10 #1+{id}"
-  })
-}
-
-test "a renewal that's saved while a withdrawal is held up may count as coming after it" {
-  with_broken_rail(crew => {
-    ian = hire("Ian", :inspector)
-    record_and_approve(crew, 25)
-    _ = post_temporary(ian, 1, 40)
-    withdrawal =
-      overtaken(() => post_withdrawal(crew.inspector, 1), () => { _ = post_temporary(ian, 1, 10) })
-
-    expect withdrawal.status() == 200 and profile(crew, short_trip) == "29-31 at 0 #1"
-    expect statuses() == ["withdrawn", "withdrawn", "withdrawn"]
-      or statuses() == ["withdrawn", "withdrawn", "pending"]
-  })
-}
-
-test "whatever fails, a withdrawal that's acknowledged has ended the easing and its renewal" {
-  set_time_limit(5m)
-  with_broken_rail(crew => {
-    record_and_approve(crew, 10)
-    _ = post_temporary(crew.inspector, 1, 40)
-    withdrawal = simulate(() => post_withdrawal(crew.inspector, 1))
-
-    is_withdrawn = statuses() == ["withdrawn", "withdrawn"]
-    expect is_withdrawn or statuses() == ["holding", "pending"]
-    expect profile(crew, short_trip)
-      == if is_withdrawn { "29-31 at 0 #1" } else { "29-31 at 10 #1+1" }
-    if withdrawal.end is :status(200) { expect is_withdrawn }
   })
 }
 
