@@ -1,11 +1,13 @@
 import server/scenarios { TestClient, anonymous, move_clock }
 import ./samples { every_row, reads, writes }
 import ./scenes {
-  Crew, admin, is_refused, outcome, post_defect, post_repair, post_restriction, post_stretch,
-  patch_normal, with_crew, with_defect_at, with_token, post_lift, listed,
+  Crew, admin, hire, is_refused, listed, outcome, patch_normal, post_defect, post_lift, post_repair,
+  post_restriction, post_stretch, profile, slow, with_crew, with_defect_at, with_token,
 }
 
 with scenarios
+
+// ## What a route doesn't read
 
 // Each name with a valid value, and the routes that README.md says have it in their query.
 const params: List<(Text, Text, List<Text>)> = [
@@ -58,6 +60,50 @@ test "a route either reads each part of a request, or refuses all of it" {
       check_extras(crew.dispatcher, "GET", path, "")
       expect crew.dispatcher.call("GET", path, no_fields).status() == 200
     }
+  })
+}
+
+test "an unknown name in a trip's query is refused, as one in a body is" {
+  with_crew(crew => {
+    slow(crew, 0, 50, 10, "2027-05-01T00:00:00Z")
+    mistakes = [
+      ("untill=2031-01-01T00:00:00Z", "untill"),
+      ("from=5&to=20", "from"),
+      ("from_milepost=5&to=20", "to"),
+      ("Until=2031-01-01T00:00:00Z", "Until"),
+      ("until[]=2031-01-01T00:00:00Z", "until[]"),
+      ("until%3D2031-01-01T00:00:00Z", "until=2031-01-01T00:00:00Z"),
+      ("?until=2031-01-01T00:00:00Z", "?until"),
+      ("track_id=2", "track_id"),
+    ]
+    for (query, name) in mistakes {
+      reply = crew.dispatcher.get("/tracks/1/speeds?{query}")
+      expect is_refused(reply, 400, "unknown_name") and reply.text_at("field") == name
+    }
+
+    expect crew.dispatcher.get("/tracks/1/speeds?=2031-01-01T00:00:00Z").status() == 400
+    expect crew.dispatcher.get("/tracks/1/speeds?untill").body
+      == admin().patch("/tracks/1", `{"normal_mph":60,"untill":0}`).body
+  })
+}
+
+test "an `until` that's sent in a body is refused, and doesn't hide a restriction" {
+  with_crew(crew => {
+    slow(crew, 0, 50, 10, "2027-05-01T00:00:00Z")
+    reply = crew.dispatcher.call("GET", "/tracks/1/speeds", `{"until":"2031-01-01T00:00:00Z"}`)
+    expect is_refused(reply, 400, "unknown_name") and reply.text_at("field") == "until"
+  })
+}
+
+test "a trip's query may escape its names and have empty parts, but not repeat a name" {
+  with_crew(crew => {
+    slow(crew, 0, 50, 10, "2027-05-01T00:00:00Z")
+    expect profile(crew, "?") == "0-100 at 60"
+    expect profile(crew, "?&%75ntil=2031-01-01T00:00:00Z&&from_milepost=5&to_milepost=20&")
+      == "5-20 at 10 #1"
+
+    twice = "/tracks/1/speeds?until=2031-01-01T00:00:00Z&until=2027-04-01T00:00:00Z"
+    expect crew.dispatcher.get(twice).text_at("field") == "until"
   })
 }
 
@@ -115,6 +161,40 @@ test "while its key lasts, no write is done twice, whichever other has been sent
         expect retry.status() == first.status() and retry.body == first.body
       }
     }
+  })
+}
+
+// This runs many times, and loses a different reply inside `simulate` each time.
+test "a retry doesn't place a restriction twice, even if a reply is lost" {
+  with_crew(crew => {
+    _ = post_defect(crew.inspector, 12)
+    ida = crew.inspector.with_header("idempotency-key", "k")
+    _ = simulate(only: [:lost_reply], () => post_restriction(ida, 1, 11, 13, 10))
+    expect post_restriction(ida, 1, 11, 13, 10).status() == 201
+    expect listed("/restrictions").size == 1
+  })
+}
+
+test "a retry doesn't place a restriction twice, even with a new token" {
+  with_crew(crew => {
+    _ = post_defect(crew.inspector, 12)
+    first = post_restriction(crew.inspector.with_header("idempotency-key", "k"), 1, 11, 13, 10)
+    ida = with_token("Ida", admin().post("/accounts/2/token", "").text_at("token"))
+    expect post_restriction(ida.with_header("idempotency-key", "k"), 1, 11, 13, 10).body
+      == first.body
+    expect listed("/restrictions") == [1]
+  })
+}
+
+test "a key that was used before never stands in for a different restriction" {
+  with_crew(crew => {
+    _ = post_defect(crew.inspector, 12)
+    ida = crew.inspector.with_header("idempotency-key", "k")
+    ian = hire("Ian", :inspector).with_header("idempotency-key", "k")
+    expect post_restriction(ida, 1, 11, 13, 10).int_at("placed_by") == 2
+    expect post_restriction(ian, 1, 11, 13, 10).int_at("placed_by") == 5
+    expect is_refused(post_restriction(ida, 1, 11, 13, 5), 409, "key_reused")
+    expect listed("/restrictions") == [1, 2]
   })
 }
 

@@ -1,13 +1,16 @@
+import sql
 import tasks
-import server/scenarios { kill, start }
+import server/scenarios { kill, move_clock, start, wait }
 import ./scenes {
-  admin, from_now, hire, is_refused, listed, patch_normal, post_defect, post_lift, post_repair,
-  post_restriction, post_track, with_crew, with_defect, with_token, outcome, post_stretch,
-  with_work_done,
+  Crew, admin, from_now, hire, is_refused, listed, lock_until, outcome, patch_normal, post_approval,
+  post_defect, post_lift, post_repair, post_restriction, post_stretch, post_temporary, post_track,
+  profile, slow, statuses, with_crew, with_defect, with_defect_at, with_work_done,
 }
 import ./values { Miles }
 
 with scenarios
+
+// ## Placing
 
 test "a restriction records who placed it, and for which defect" {
   with_crew(crew => {
@@ -84,6 +87,47 @@ test "a start time at either end of the calendar leaves the list readable" {
   })
 }
 
+test "a restriction can be scheduled up to 90 days ahead, so a mistyped year is refused" {
+  with_defect(crew => {
+    ida = crew.inspector
+    too_late: List<Text> = [
+      "2072-01-07T08:00:00Z",
+      "9999-12-31T23:59:59-23:00",
+      from_now(2161h, -8),
+    ]
+    for starts_at in too_late {
+      expect is_refused(post_restriction(ida, 1, 29, 31, 10, starts_at), 400, "starts_too_late")
+    }
+
+    expect listed("/restrictions") == []
+
+    expect post_restriction(ida, 1, 29, 31, 10, from_now(2159h, 9)).status() == 201
+    trip = "?from_milepost=29&to_milepost=31"
+    expect profile(crew, trip) == "29-31 at 60"
+    expect profile(crew, "{trip}&until=2028-03-01T09:00:00Z") == "29-31 at 10 #1"
+  })
+}
+
+// From before today to about a century ahead.
+type HoursPast90Days = Int where -3_000 <= it <= 900_000
+type Zone = Int where -23 <= it <= 23
+
+test "a restriction slows trains within 90 days, or its inspector is told that it's too late" (
+  late: HoursPast90Days,
+  zone: Zone,
+) {
+  set_time_limit(120s)
+  with_defect(crew => {
+    placing = post_restriction(crew.inspector, 1, 0, 50, 10, from_now(24h * 90 + 1h * late, zone))
+    if late > 0 {
+      expect is_refused(placing, 400, "starts_too_late") and listed("/restrictions") == []
+    } else {
+      move_clock(24h * 90)
+      expect placing.status() == 201 and profile(crew) == "0-50 at 10 #1"
+    }
+  })
+}
+
 test "a start may be exactly 90 days after the placing, and no later" {
   placed_at = Clock.now()
   check_start(placed_at + 2160h, placed_at)
@@ -116,39 +160,7 @@ test "restrictions are listed by track and by defect" {
   })
 }
 
-// This runs many times, and loses a different reply inside `simulate` each time.
-test "a retry doesn't place a restriction twice, even if a reply is lost" {
-  with_crew(crew => {
-    _ = post_defect(crew.inspector, 12)
-    ida = crew.inspector.with_header("idempotency-key", "k")
-    _ = simulate(only: [:lost_reply], () => post_restriction(ida, 1, 11, 13, 10))
-    expect post_restriction(ida, 1, 11, 13, 10).status() == 201
-    expect listed("/restrictions").size == 1
-  })
-}
-
-test "a retry doesn't place a restriction twice, even with a new token" {
-  with_crew(crew => {
-    _ = post_defect(crew.inspector, 12)
-    first = post_restriction(crew.inspector.with_header("idempotency-key", "k"), 1, 11, 13, 10)
-    ida = with_token("Ida", admin().post("/accounts/2/token", "").text_at("token"))
-    expect post_restriction(ida.with_header("idempotency-key", "k"), 1, 11, 13, 10).body
-      == first.body
-    expect listed("/restrictions") == [1]
-  })
-}
-
-test "a key that was used before never stands in for a different restriction" {
-  with_crew(crew => {
-    _ = post_defect(crew.inspector, 12)
-    ida = crew.inspector.with_header("idempotency-key", "k")
-    ian = hire("Ian", :inspector).with_header("idempotency-key", "k")
-    expect post_restriction(ida, 1, 11, 13, 10).int_at("placed_by") == 2
-    expect post_restriction(ian, 1, 11, 13, 10).int_at("placed_by") == 5
-    expect is_refused(post_restriction(ida, 1, 11, 13, 5), 409, "key_reused")
-    expect listed("/restrictions") == [1, 2]
-  })
-}
+// ## Lifting by id
 
 test "a restriction is lifted only after the repair of its own defect" {
   with_crew(crew => {
@@ -217,6 +229,27 @@ test "a request to lift a restriction later, or in part, doesn't lift all of it 
   })
 }
 
+test "whatever fails, an acknowledged restriction stays, and so does the record of a lift" {
+  set_time_limit(5m)
+  with_crew(crew => {
+    slow(crew, 0, 50, 10)
+    _ = post_repair(crew.inspector, 1)
+    _ = post_defect(crew.inspector, 75)
+    (placing, lifting) = simulate(() => {
+      (post_restriction(crew.inspector, 2, 50, 100, 20), post_lift(crew.supervisor, 1))
+    })
+
+    speeds = profile(crew)
+    is_lifted = crew.dispatcher.get("/restrictions/1").json_at("lifted_by") == "3"
+    expect speeds.starts_with("0-50 at 10 #1") == not is_lifted
+    if placing.end is :status(201) {
+      expect speeds.ends_with("50-100 at 20 #{placing.int_at("id")}")
+    }
+
+    if lifting.end is :status(200) { expect is_lifted }
+  })
+}
+
 // ## Lifting a stretch
 
 test "a stretch's lifts are recorded under the caller at one time, and outlast a restart" {
@@ -279,6 +312,90 @@ test "only a supervisor lifts a stretch, which has to have a length and lie on i
   })
 }
 
+test "a restriction that reaches outside a lifted stretch goes on slowing trains over all of it" {
+  with_work_done(crew => {
+    _ = post_stretch(crew.supervisor, 10, 20)
+    kill()
+    start([])
+    expect profile(crew, "?from_milepost=5&to_milepost=25")
+      == "5-14 at 60, 14-22 at 40 #3, 22-25 at 60"
+  })
+}
+
+test "a stretch includes its ends, and nothing beyond them or on another track" {
+  with_work_done(crew => {
+    (ida, sam) = (crew.inspector, crew.supervisor)
+    _ = post_track("Main 2", 0, 50)
+    _ = (post_defect(ida, 11, 2), post_restriction(ida, 4, 10, 12, 25), post_repair(ida, 4))
+    expect outcome(post_stretch(sam, 10.001, 15)) == ([2], [1, 3])
+    expect outcome(post_stretch(sam, 12, 14)) == ([], [])
+    expect outcome(post_stretch(sam, 14, 21.999)) == ([], [3])
+    expect outcome(post_stretch(sam, 0, 50)) == ([1, 3], [])
+    expect profile(crew) == "0-50 at 60"
+    expect crew.dispatcher.get("/tracks/2/speeds").int_at("segments.1.causes.0.restriction_id") == 4
+  })
+}
+
+test "a stretch's scheduled and eased restrictions are lifted, and its temporary repair holds" {
+  with_work_done(crew => {
+    (ida, sam) = (crew.inspector, crew.supervisor)
+    _ = (post_defect(ida, 30), post_restriction(ida, 4, 29, 31, 0))
+    _ = post_restriction(ida, 4, 28, 32, 5, from_now(2h))
+    _ = post_restriction(ida, 4, 29.5, 35, 5, from_now(2h))
+    _ = (post_temporary(ida, 4, 10), post_approval(sam, 1), post_repair(ida, 4))
+
+    reply = post_stretch(sam, 28, 32)
+    expect outcome(reply) == ([4, 5], [6]) and reply.int_at("remaining.0.mph") == 5
+    expect statuses() == ["holding"]
+    expect profile(crew, "?from_milepost=28&to_milepost=36&until={from_now(3h).percent_encode()}")
+      == "28-29.5 at 60, 29.5-35 at 10 #6+1, 35-36 at 60"
+  })
+}
+
+test "an unrepaired defect within a lifted stretch still slows trains, and is reported" {
+  has_temporary_repair = each(false, true)
+  with_work_done(crew => {
+    (ida, sam) = (crew.inspector, crew.supervisor)
+    slow(crew, 11, 12, 0)
+    if has_temporary_repair { _ = (post_temporary(ida, 4, 10), post_approval(sam, 1)) }
+
+    trip = "?from_milepost=11&to_milepost=12"
+    expect outcome(post_stretch(sam, 10, 20)) == ([1, 2], [3, 4])
+    expect profile(crew, trip)
+      == if has_temporary_repair { "11-12 at 10 #4+1" } else { "11-12 at 0 #4" }
+
+    _ = post_repair(ida, 4)
+    expect outcome(post_stretch(sam, 10, 20)) == ([4], [3])
+    expect profile(crew, trip) == "11-12 at 60"
+  })
+}
+
+test "while a stretch's lift is held up, a dispatcher sees none of it, and a new finding stays" {
+  lock: Sql = each(
+    "select 1 from restriction where id = 1 for update",
+    "select 1 from restriction where id = 2 for update",
+  )
+  with_work_done(crew => {
+    (before, release) = (profile(crew), Clock.now() + 1s)
+    (was_held, lifting, _) = tasks.all(
+      () => lock_until(lock, release),
+      () => {
+        wait(100ms)
+        post_stretch(crew.supervisor, 10, 20)
+      },
+      () => {
+        wait(300ms)
+        expect profile(crew) == before and listed("/restrictions?lifted=true") == []
+        slow(crew, 11, 12, 0)
+        expect Clock.now() < release
+      },
+    )
+
+    expect was_held and outcome(lifting).0 == [1, 2]
+    expect profile(crew) == "0-11 at 60, 11-12 at 0 #4, 12-14 at 60, 14-22 at 40 #3, 22-50 at 60"
+  })
+}
+
 test "of two supervisors who lift a crowded stretch at once, one lifts all of it" {
   set_time_limit(120s)
   with_work_done(crew => {
@@ -330,5 +447,40 @@ test "whatever fails, a stretch's lifts are saved together or not at all, and a 
     lifted = listed("/restrictions?lifted=true")
     expect lifted == [1, 2] or (lifted == [] and lifting.end is not :status(200))
     expect outcome(post_stretch(sam, 10, 20)) == ([1, 2], [3])
+  })
+}
+
+// ## Undoing a mistaken restriction
+
+// Restriction 1 is right, at 10 mph over defect 1 at milepost 11. Restriction 2 is mistyped.
+fn with_mistake(scene: fn(Crew)) {
+  with_defect_at(11, crew => {
+    _ = post_restriction(crew.inspector, 1, 10, 12, 10)
+    _ = post_restriction(crew.inspector, 1, 1, 40, 10)
+    expect is_refused(post_lift(crew.supervisor, 2), 409, "not_repaired")
+    scene(crew)
+  })
+}
+
+test "README.md's order for undoing a mistake keeps the defect listed, and trains slow over it" {
+  with_mistake(crew => {
+    (ida, sam, trip) = (crew.inspector, crew.supervisor, "?from_milepost=5&to_milepost=20")
+    _ = (post_defect(ida, 11), post_restriction(ida, 2, 10, 12, 10), post_repair(ida, 1))
+    expect post_lift(sam, 2).status() == 200
+    expect profile(crew, trip) == "5-10 at 60, 10-12 at 10 #1, 12-20 at 60"
+
+    expect outcome(post_stretch(sam, 5, 20)) == ([1], [3])
+    expect profile(crew, trip) == "5-10 at 60, 10-12 at 10 #3, 12-20 at 60"
+    expect listed("/defects?repaired=false") == [2]
+  })
+}
+
+test "a repair that's recorded only to lift a mistake counts as real, as README.md warns" {
+  with_mistake(crew => {
+    _ = crew.inspector.post("/defects/1/repair", `{"description":"not mended, only mistyped"}`)
+    expect post_lift(crew.supervisor, 2).status() == 200
+    expect listed("/defects?repaired=false") == []
+    expect outcome(post_stretch(crew.supervisor, 5, 20)) == ([1], [])
+    expect profile(crew) == "0-50 at 60"
   })
 }

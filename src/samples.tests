@@ -2,7 +2,7 @@
 import server/scenarios { fill_in_path, served_routes }
 import server/test_db
 import ./access { Role }
-import ./scenes { with_server }
+import ./scenes { admin, with_server }
 
 // Each of these works once, in this order, for the role beside it.
 pub const writes: List<(Role, Text, Text, Text)> = [

@@ -150,6 +150,12 @@ pub fn post_restriction(
   by.post("/defects/{defect_id}/restrictions", body)
 }
 
+// Logs a defect and places a restriction for it, so the two have the same id.
+pub fn slow(crew: Crew, from: Miles, to: Miles, mph: Int, starts_at: Str? = none) {
+  defect_id = post_defect(crew.inspector, from).int_at("id")
+  expect post_restriction(crew.inspector, defect_id, from, to, mph, starts_at).status() == 201
+}
+
 pub fn post_repair(by: TestClient, defect_id: Int) -> Reply {
   by.post("/defects/{defect_id}/repair", `{"description":"rail replaced"}`)
 }

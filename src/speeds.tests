@@ -1,20 +1,12 @@
-import sql
 import tasks
 import server/scenarios { kill, move_clock, set_peer, start, wait }
 import ./scenes {
-  Crew, admin, from_now, is_refused, listed, lock_until, outcome, patch_normal, post_approval,
-  post_defect, post_lift, post_repair, post_restriction, post_stretch, post_temporary, post_track,
-  profile, statuses, with_crew, with_defect, with_defect_at, with_work_done,
+  Crew, admin, is_refused, patch_normal, post_defect, post_lift, post_repair, post_restriction,
+  post_track, profile, slow, with_crew, with_defect, with_defect_at,
 }
 import ./values { Miles, NormalMph }
 
 with scenarios
-
-// Logs a defect and places a restriction for it, so the two have the same id.
-fn slow(crew: Crew, from: Miles, to: Miles, mph: Int, starts_at: Str? = none) {
-  defect_id = post_defect(crew.inspector, from).int_at("id")
-  expect post_restriction(crew.inspector, defect_id, from, to, mph, starts_at).status() == 201
-}
 
 fn clear(crew: Crew, id: Int) {
   _ = post_repair(crew.inspector, id)
@@ -70,47 +62,6 @@ test "a scheduled restriction counts from its start, or for a trip that lasts un
     move_clock(3h)
     expect profile(crew) == "0-50 at 10 #1, 50-100 at 60"
     expect profile(crew, "?until=2027-03-01T10:00:00Z") == "0-50 at 10 #1, 50-100 at 60"
-  })
-}
-
-test "a restriction can be scheduled up to 90 days ahead, so a mistyped year is refused" {
-  with_defect(crew => {
-    ida = crew.inspector
-    too_late: List<Text> = [
-      "2072-01-07T08:00:00Z",
-      "9999-12-31T23:59:59-23:00",
-      from_now(2161h, -8),
-    ]
-    for starts_at in too_late {
-      expect is_refused(post_restriction(ida, 1, 29, 31, 10, starts_at), 400, "starts_too_late")
-    }
-
-    expect listed("/restrictions") == []
-
-    expect post_restriction(ida, 1, 29, 31, 10, from_now(2159h, 9)).status() == 201
-    trip = "?from_milepost=29&to_milepost=31"
-    expect profile(crew, trip) == "29-31 at 60"
-    expect profile(crew, "{trip}&until=2028-03-01T09:00:00Z") == "29-31 at 10 #1"
-  })
-}
-
-// From before today to about a century ahead.
-type HoursPast90Days = Int where -3_000 <= it <= 900_000
-type Zone = Int where -23 <= it <= 23
-
-test "a restriction slows trains within 90 days, or its inspector is told that it's too late" (
-  late: HoursPast90Days,
-  zone: Zone,
-) {
-  set_time_limit(120s)
-  with_defect(crew => {
-    placing = post_restriction(crew.inspector, 1, 0, 50, 10, from_now(24h * 90 + 1h * late, zone))
-    if late > 0 {
-      expect is_refused(placing, 400, "starts_too_late") and listed("/restrictions") == []
-    } else {
-      move_clock(24h * 90)
-      expect placing.status() == 201 and profile(crew) == "0-50 at 10 #1"
-    }
   })
 }
 
@@ -197,50 +148,6 @@ test "a trip has to be on its track" {
   })
 }
 
-test "an unknown name in a trip's query is refused, as one in a body is" {
-  with_crew(crew => {
-    slow(crew, 0, 50, 10, "2027-05-01T00:00:00Z")
-    mistakes = [
-      ("untill=2031-01-01T00:00:00Z", "untill"),
-      ("from=5&to=20", "from"),
-      ("from_milepost=5&to=20", "to"),
-      ("Until=2031-01-01T00:00:00Z", "Until"),
-      ("until[]=2031-01-01T00:00:00Z", "until[]"),
-      ("until%3D2031-01-01T00:00:00Z", "until=2031-01-01T00:00:00Z"),
-      ("?until=2031-01-01T00:00:00Z", "?until"),
-      ("track_id=2", "track_id"),
-    ]
-    for (query, name) in mistakes {
-      reply = crew.dispatcher.get("/tracks/1/speeds?{query}")
-      expect is_refused(reply, 400, "unknown_name") and reply.text_at("field") == name
-    }
-
-    expect crew.dispatcher.get("/tracks/1/speeds?=2031-01-01T00:00:00Z").status() == 400
-    expect crew.dispatcher.get("/tracks/1/speeds?untill").body
-      == admin().patch("/tracks/1", `{"normal_mph":60,"untill":0}`).body
-  })
-}
-
-test "an `until` that's sent in a body is refused, and doesn't hide a restriction" {
-  with_crew(crew => {
-    slow(crew, 0, 50, 10, "2027-05-01T00:00:00Z")
-    reply = crew.dispatcher.call("GET", "/tracks/1/speeds", `{"until":"2031-01-01T00:00:00Z"}`)
-    expect is_refused(reply, 400, "unknown_name") and reply.text_at("field") == "until"
-  })
-}
-
-test "a trip's query may escape its names and have empty parts, but not repeat a name" {
-  with_crew(crew => {
-    slow(crew, 0, 50, 10, "2027-05-01T00:00:00Z")
-    expect profile(crew, "?") == "0-100 at 60"
-    expect profile(crew, "?&%75ntil=2031-01-01T00:00:00Z&&from_milepost=5&to_milepost=20&")
-      == "5-20 at 10 #1"
-
-    twice = "/tracks/1/speeds?until=2031-01-01T00:00:00Z&until=2027-04-01T00:00:00Z"
-    expect crew.dispatcher.get(twice).text_at("field") == "until"
-  })
-}
-
 test "a dispatcher never sees a gap while restrictions come and go at once" {
   with_crew(crew => {
     slow(crew, 0, 100, 40)
@@ -271,27 +178,6 @@ test "a dispatcher never sees a gap while restrictions come and go at once" {
   })
 }
 
-test "whatever fails, an acknowledged restriction stays, and so does the record of a lift" {
-  set_time_limit(5m)
-  with_crew(crew => {
-    slow(crew, 0, 50, 10)
-    _ = post_repair(crew.inspector, 1)
-    _ = post_defect(crew.inspector, 75)
-    (placing, lifting) = simulate(() => {
-      (post_restriction(crew.inspector, 2, 50, 100, 20), post_lift(crew.supervisor, 1))
-    })
-
-    speeds = profile(crew)
-    is_lifted = crew.dispatcher.get("/restrictions/1").json_at("lifted_by") == "3"
-    expect speeds.starts_with("0-50 at 10 #1") == not is_lifted
-    if placing.end is :status(201) {
-      expect speeds.ends_with("50-100 at 20 #{placing.int_at("id")}")
-    }
-
-    if lifting.end is :status(200) { expect is_lifted }
-  })
-}
-
 test "with the database down, a dispatcher gets an error and not the normal speed" {
   with_crew(crew => {
     slow(crew, 0, 100, 10)
@@ -299,126 +185,5 @@ test "with the database down, a dispatcher gets an error and not the normal spee
     expect crew.dispatcher.get("/tracks/1/speeds").status() == 503
     set_peer("sql", :ok)
     expect profile(crew) == "0-100 at 10 #1"
-  })
-}
-
-// ## Lifting a stretch
-
-test "a restriction that reaches outside a lifted stretch goes on slowing trains over all of it" {
-  with_work_done(crew => {
-    _ = post_stretch(crew.supervisor, 10, 20)
-    kill()
-    start([])
-    expect profile(crew, "?from_milepost=5&to_milepost=25")
-      == "5-14 at 60, 14-22 at 40 #3, 22-25 at 60"
-  })
-}
-
-test "a stretch includes its ends, and nothing beyond them or on another track" {
-  with_work_done(crew => {
-    (ida, sam) = (crew.inspector, crew.supervisor)
-    _ = post_track("Main 2", 0, 50)
-    _ = (post_defect(ida, 11, 2), post_restriction(ida, 4, 10, 12, 25), post_repair(ida, 4))
-    expect outcome(post_stretch(sam, 10.001, 15)) == ([2], [1, 3])
-    expect outcome(post_stretch(sam, 12, 14)) == ([], [])
-    expect outcome(post_stretch(sam, 14, 21.999)) == ([], [3])
-    expect outcome(post_stretch(sam, 0, 50)) == ([1, 3], [])
-    expect profile(crew) == "0-50 at 60"
-    expect crew.dispatcher.get("/tracks/2/speeds").int_at("segments.1.causes.0.restriction_id") == 4
-  })
-}
-
-test "a stretch's scheduled and eased restrictions are lifted, and its temporary repair holds" {
-  with_work_done(crew => {
-    (ida, sam) = (crew.inspector, crew.supervisor)
-    _ = (post_defect(ida, 30), post_restriction(ida, 4, 29, 31, 0))
-    _ = post_restriction(ida, 4, 28, 32, 5, from_now(2h))
-    _ = post_restriction(ida, 4, 29.5, 35, 5, from_now(2h))
-    _ = (post_temporary(ida, 4, 10), post_approval(sam, 1), post_repair(ida, 4))
-
-    reply = post_stretch(sam, 28, 32)
-    expect outcome(reply) == ([4, 5], [6]) and reply.int_at("remaining.0.mph") == 5
-    expect statuses() == ["holding"]
-    expect profile(crew, "?from_milepost=28&to_milepost=36&until={from_now(3h).percent_encode()}")
-      == "28-29.5 at 60, 29.5-35 at 10 #6+1, 35-36 at 60"
-  })
-}
-
-test "an unrepaired defect within a lifted stretch still slows trains, and is reported" {
-  has_temporary_repair = each(false, true)
-  with_work_done(crew => {
-    (ida, sam) = (crew.inspector, crew.supervisor)
-    slow(crew, 11, 12, 0)
-    if has_temporary_repair { _ = (post_temporary(ida, 4, 10), post_approval(sam, 1)) }
-
-    trip = "?from_milepost=11&to_milepost=12"
-    expect outcome(post_stretch(sam, 10, 20)) == ([1, 2], [3, 4])
-    expect profile(crew, trip)
-      == if has_temporary_repair { "11-12 at 10 #4+1" } else { "11-12 at 0 #4" }
-
-    _ = post_repair(ida, 4)
-    expect outcome(post_stretch(sam, 10, 20)) == ([4], [3])
-    expect profile(crew, trip) == "11-12 at 60"
-  })
-}
-
-test "while a stretch's lift is held up, a dispatcher sees none of it, and a new finding stays" {
-  lock: Sql = each(
-    "select 1 from restriction where id = 1 for update",
-    "select 1 from restriction where id = 2 for update",
-  )
-  with_work_done(crew => {
-    (before, release) = (profile(crew), Clock.now() + 1s)
-    (was_held, lifting, _) = tasks.all(
-      () => lock_until(lock, release),
-      () => {
-        wait(100ms)
-        post_stretch(crew.supervisor, 10, 20)
-      },
-      () => {
-        wait(300ms)
-        expect profile(crew) == before and listed("/restrictions?lifted=true") == []
-        slow(crew, 11, 12, 0)
-        expect Clock.now() < release
-      },
-    )
-
-    expect was_held and outcome(lifting).0 == [1, 2]
-    expect profile(crew) == "0-11 at 60, 11-12 at 0 #4, 12-14 at 60, 14-22 at 40 #3, 22-50 at 60"
-  })
-}
-
-// ## Undoing a mistaken restriction
-
-// Restriction 1 is right, at 10 mph over defect 1 at milepost 11. Restriction 2 is mistyped.
-fn with_mistake(scene: fn(Crew)) {
-  with_defect_at(11, crew => {
-    _ = post_restriction(crew.inspector, 1, 10, 12, 10)
-    _ = post_restriction(crew.inspector, 1, 1, 40, 10)
-    expect is_refused(post_lift(crew.supervisor, 2), 409, "not_repaired")
-    scene(crew)
-  })
-}
-
-test "README.md's order for undoing a mistake keeps the defect listed, and trains slow over it" {
-  with_mistake(crew => {
-    (ida, sam, trip) = (crew.inspector, crew.supervisor, "?from_milepost=5&to_milepost=20")
-    _ = (post_defect(ida, 11), post_restriction(ida, 2, 10, 12, 10), post_repair(ida, 1))
-    expect post_lift(sam, 2).status() == 200
-    expect profile(crew, trip) == "5-10 at 60, 10-12 at 10 #1, 12-20 at 60"
-
-    expect outcome(post_stretch(sam, 5, 20)) == ([1], [3])
-    expect profile(crew, trip) == "5-10 at 60, 10-12 at 10 #3, 12-20 at 60"
-    expect listed("/defects?repaired=false") == [2]
-  })
-}
-
-test "a repair that's recorded only to lift a mistake counts as real, as README.md warns" {
-  with_mistake(crew => {
-    _ = crew.inspector.post("/defects/1/repair", `{"description":"not mended, only mistyped"}`)
-    expect post_lift(crew.supervisor, 2).status() == 200
-    expect listed("/defects?repaired=false") == []
-    expect outcome(post_stretch(crew.supervisor, 5, 20)) == ([1], [])
-    expect profile(crew) == "0-50 at 60"
   })
 }
