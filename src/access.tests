@@ -2,12 +2,12 @@ import tasks
 import server/access_test { Customer }
 import server/db
 import server/request_search
-import server/scenarios { anonymous, wait }
+import server/scenarios { anonymous }
 import server/test_db
 import ./samples { every_row, reads, writes }
 import ./scenes {
-  Crew, admin, hire, is_refused, lock_until, post_approval, post_defect, post_lift, post_repair,
-  post_restriction, post_temporary, post_track, post_withdrawal, with_crew, with_server,
+  Crew, admin, held_up, hire, is_refused, post_approval, post_defect, post_lift, post_repair,
+  post_restriction, post_temporary, post_track, post_withdrawal, race, with_crew, with_server,
 }
 
 with scenarios
@@ -65,13 +65,10 @@ test "nothing is saved with a token once the admin has been told that it has end
   with_crew(crew => {
     send_writes(crew, at)
     before = records()
-    (writing, at_ending) = tasks.all(
+    (writing, at_ending) = race(
+      head_start,
+      () => crew.member(role).call(method, path, body),
       () => {
-        wait(30ms - head_start)
-        crew.member(role).call(method, path, body)
-      },
-      () => {
-        wait(30ms)
         expect 200 <= admin().call(ending, token_path(role), "").status() <= 204
         records()
       },
@@ -94,23 +91,13 @@ test "a write that has passed its checks is refused if its token ends before it'
 
   with_crew(crew => {
     send_writes(crew, at)
-    (before, release) = (records(), Clock.now() + 500ms)
-    (was_held, writing, is_ended_first) = tasks.all(
-      () => lock_until(
-        "lock table defect, restriction, repair, temporary_repair in share mode",
-        release,
-      ),
-      () => {
-        wait(100ms)
-        crew.member(role).call(method, path, body)
-      },
-      () => {
-        wait(300ms)
-        admin().delete(token_path(role)).status() == 204 and Clock.now() < release
-      },
+    before = records()
+    writing = held_up(
+      "lock table defect, restriction, repair, temporary_repair in share mode",
+      () => crew.member(role).call(method, path, body),
+      () => { expect admin().delete(token_path(role)).status() == 204 },
     )
 
-    expect was_held and is_ended_first
     expect is_refused(writing, 401, "token_ended") and records() == before
   })
 }

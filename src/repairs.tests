@@ -1,7 +1,7 @@
 import tasks
-import server/scenarios { wait }
+import server/scenarios
 import ./scenes {
-  hire, is_refused, listed, lock_until, post_defect, post_repair, post_restriction, with_crew,
+  hire, is_refused, listed, overtaken, post_defect, post_repair, post_restriction, race, with_crew,
 }
 
 with scenarios
@@ -51,21 +51,11 @@ test "a restriction that's overtaken by its defect's repair is refused" {
   with_crew(crew => {
     ian = hire("Ian", :inspector)
     _ = post_defect(crew.inspector, 12)
-    release = Clock.now() + 500ms
-    (was_held, placing, is_repair_first) = tasks.all(
-      // This holds up Ida's write after its checks, since a foreign key needs her account's row.
-      () => lock_until("select 1 from account where id = 2 for update", release),
-      () => {
-        wait(100ms)
-        post_restriction(crew.inspector, 1, 11, 13, 10)
-      },
-      () => {
-        wait(300ms)
-        post_repair(ian, 1).status() == 201 and Clock.now() < release
-      },
+    placing = overtaken(
+      () => post_restriction(crew.inspector, 1, 11, 13, 10),
+      () => { expect post_repair(ian, 1).status() == 201 },
     )
 
-    expect was_held and is_repair_first
     expect is_refused(placing, 409, "already_repaired")
     expect listed("/restrictions") == []
   })
@@ -78,13 +68,10 @@ test "a restriction that races its defect's repair is saved before it, or not at
     head_start = 10ms * each(-3..=3)
     (placing, at_repair) = simulate(
       only: [],
-      () => tasks.all(
+      () => race(
+        head_start,
+        () => post_restriction(crew.inspector, 1, 11, 13, 10),
         () => {
-          wait(30ms - head_start)
-          post_restriction(crew.inspector, 1, 11, 13, 10)
-        },
-        () => {
-          wait(30ms)
           expect post_repair(ian, 1).status() == 201
           listed("/restrictions")
         },

@@ -1,8 +1,8 @@
 import sql
 import tasks
-import server/scenarios { kill, move_clock, start, wait }
+import server/scenarios { kill, move_clock, start }
 import ./scenes {
-  Crew, admin, from_now, hire, is_refused, listed, lock_until, outcome, patch_normal, post_approval,
+  Crew, admin, from_now, held_up, hire, is_refused, listed, outcome, patch_normal, post_approval,
   post_defect, post_lift, post_repair, post_restriction, post_stretch, post_temporary, post_track,
   profile, slow, statuses, with_crew, with_defect, with_defect_at, with_work_done,
 }
@@ -376,22 +376,17 @@ test "while a stretch's lift is held up, a dispatcher sees none of it, and a new
     "select 1 from restriction where id = 2 for update",
   )
   with_work_done(crew => {
-    (before, release) = (profile(crew), Clock.now() + 1s)
-    (was_held, lifting, _) = tasks.all(
-      () => lock_until(lock, release),
+    before = profile(crew)
+    lifting = held_up(
+      lock,
+      () => post_stretch(crew.supervisor, 10, 20),
       () => {
-        wait(100ms)
-        post_stretch(crew.supervisor, 10, 20)
-      },
-      () => {
-        wait(300ms)
         expect profile(crew) == before and listed("/restrictions?lifted=true") == []
         slow(crew, 11, 12, 0)
-        expect Clock.now() < release
       },
     )
 
-    expect was_held and outcome(lifting).0 == [1, 2]
+    expect outcome(lifting).0 == [1, 2]
     expect profile(crew) == "0-11 at 60, 11-12 at 0 #4, 12-14 at 60, 14-22 at 40 #3, 22-50 at 60"
   })
 }

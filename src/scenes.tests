@@ -4,7 +4,7 @@ import json
 import sql
 import tasks
 import time
-import server/db { Schema }
+import server/db
 import server/scenarios { Reply, TestClient, as_user, wait }
 import server/test_db
 import ./access { Role }
@@ -221,9 +221,56 @@ fn label(cause: CauseView) -> Text {
   " #{cause.restriction_id}+{id}"
 }
 
+// ## Requests at the same time
+
+// Runs both at once, with `first` beginning that much earlier. A negative head start makes it
+// later.
+pub fn race<A: Owned, B: Owned>(
+  head_start: Duration,
+  first: concurrent fn() -> A,
+  second: concurrent fn() -> B,
+) -> (A, B) {
+  tasks.all(
+    () => {
+      wait(max(-head_start, 0s))
+      first()
+    },
+    () => {
+      wait(max(head_start, 0s))
+      second()
+    },
+  )
+}
+
+// Sends a write that has to wait for `lock`, and runs all of `meanwhile` before letting it go on.
+pub fn held_up(lock: Sql, write: fn() -> Reply, meanwhile: fn()) -> Reply {
+  release = Clock.now() + 500ms
+  (was_held, reply, _) = tasks.all(
+    () => lock_until(lock, release),
+    () => {
+      wait(100ms)
+      write()
+    },
+    () => {
+      wait(300ms)
+      meanwhile()
+      expect Clock.now() < release
+    },
+  )
+
+  expect was_held
+  reply
+}
+
+// Holds up one of Ida's writes once it has passed its checks, and has its id and its time, since a
+// foreign key needs her account's row.
+pub fn overtaken(write: fn() -> Reply, overtake: fn()) -> Reply {
+  held_up("select 1 from account where id = 2 for update", write, overtake)
+}
+
 // Holds a lock in the database, and returns whether a request was waiting for it when it let go. A
 // transaction can't sleep, so it keeps asking.
-pub fn lock_until(lock: Sql, release: Moment) -> Bool {
+fn lock_until(lock: Sql, release: Moment) -> Bool {
   with db.Pool = db.new_pool(), db.Db = test_db.of_scene() {
     db.transaction(tx => {
       tx.execute(db.unchecked(lock))
@@ -234,25 +281,4 @@ pub fn lock_until(lock: Sql, release: Moment) -> Bool {
         is not none
     })
   }
-}
-
-// Holds up one of Ida's writes once it has its id and its time, since a foreign key needs her
-// account's row, and runs `overtake` meanwhile.
-pub fn overtaken(write: fn() -> Reply, overtake: fn()) -> Reply {
-  release = Clock.now() + 500ms
-  (was_held, reply, _) = tasks.all(
-    () => lock_until("select 1 from account where id = 2 for update", release),
-    () => {
-      wait(100ms)
-      write()
-    },
-    () => {
-      wait(300ms)
-      overtake()
-      expect Clock.now() < release
-    },
-  )
-
-  expect was_held
-  reply
 }

@@ -1,10 +1,10 @@
 import tasks
-import server/scenarios { kill, move_clock, set_peer, start, wait }
+import server/scenarios { kill, move_clock, set_peer, start }
 import ./scenes {
   Crew, admin, is_refused, patch_normal, post_defect, post_lift, post_repair, post_restriction,
   post_track, profile, slow, with_crew, with_defect, with_defect_at,
 }
-import ./values { Miles, NormalMph }
+import ./values { NormalMph }
 
 with scenarios
 

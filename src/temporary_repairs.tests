@@ -1,9 +1,9 @@
 import tasks
-import server/scenarios { kill, move_clock, start, wait }
+import server/scenarios { kill, move_clock, start }
 import ./scenes {
   Crew, admin, from_now, hire, is_refused, listed, overtaken, patch_normal, post_approval,
   post_defect, post_lift, post_repair, post_restriction, post_temporary, post_track,
-  post_withdrawal, profile, raised_ids, statuses, with_broken_rail, with_defect_at,
+  post_withdrawal, profile, race, raised_ids, statuses, with_broken_rail, with_defect_at,
 }
 
 with scenarios
@@ -443,15 +443,10 @@ test "a withdrawal that races the approval always ends the temporary repair" {
     _ = post_temporary(crew.inspector, 1, 10)
     (approval, withdrawal) = simulate(
       only: [],
-      () => tasks.all(
-        () => {
-          wait(10ms - head_start)
-          post_approval(crew.supervisor, 1)
-        },
-        () => {
-          wait(10ms)
-          post_withdrawal(crew.inspector, 1)
-        },
+      () => race(
+        head_start,
+        () => post_approval(crew.supervisor, 1),
+        () => post_withdrawal(crew.inspector, 1),
       ),
     )
 
@@ -476,15 +471,10 @@ test "when a withdrawal races its renewal's approval, just one of them succeeds"
     _ = post_temporary(crew.inspector, 1, 40)
     (approval, withdrawal) = simulate(
       only: [],
-      () => tasks.all(
-        () => {
-          wait(10ms - head_start)
-          post_approval(crew.supervisor, 2)
-        },
-        () => {
-          wait(10ms)
-          post_withdrawal(crew.inspector, 1)
-        },
+      () => race(
+        head_start,
+        () => post_approval(crew.supervisor, 2),
+        () => post_withdrawal(crew.inspector, 1),
       ),
     )
 
