@@ -4,10 +4,11 @@ import server/db
 import server/request_search
 import server/scenarios { anonymous }
 import server/test_db
-import ./samples { every_row, reads, writes }
+import ./samples { every_row, railroad_rows, reads, send_write, writes }
 import ./scenes {
-  Crew, admin, held_up, hire, is_refused, post_approval, post_defect, post_lift, post_repair,
-  post_restriction, post_temporary, post_track, post_withdrawal, race, with_crew, with_server,
+  admin, dee_id, held_up, hire, ida_id, is_refused, post_approval, post_defect, post_lift,
+  post_repair, post_restriction, post_temporary, post_track, post_withdrawal, race, sam_id,
+  token_path, with_crew, with_server,
 }
 
 with scenarios
@@ -36,45 +37,36 @@ test "each write is for one role, and every role can read" {
   })
 }
 
-fn records() -> List<List<Text?>> {
-  test_db.rows("""
-    select defect::text from defect union all select repair::text from repair
-      union all select restriction::text from restriction
-      union all select temporary_repair::text from temporary_repair
-    order by 1
-    """)
-}
-
-fn send_writes(crew: Crew, count: Size) {
-  for (role, method, path, body) in writes[..count] {
-    _ = crew.member(role).call(method, path, body)
+// The account that sends that write. The admin is left out, since that token is a setting.
+fn writer_of(at: Size) -> Int? {
+  match writes[at].0 {
+    :inspector => ida_id
+    :supervisor => sam_id
+    :dispatcher => dee_id
+    :admin => none
   }
 }
 
-fn token_path(role: Role) -> Text { "/accounts/{if role == :inspector { 2 } else { 3 }}/token" }
-
-// The admin is left out, since that token is a setting.
 test "nothing is saved with a token once the admin has been told that it has ended" {
   set_time_limit(5m)
   at = each(0..writes.size)
-  (role, method, path, body) = writes[at]
-  if role == :admin { return }
+  writer_id = writer_of(at) else return
 
   ending = each("DELETE", "POST")
   head_start = 10ms * each(-3..=3)
   with_crew(crew => {
-    send_writes(crew, at)
-    before = records()
+    for earlier in 0..at { _ = send_write(crew, earlier) }
+    before = railroad_rows()
     (writing, at_ending) = race(
       head_start,
-      () => crew.member(role).call(method, path, body),
+      () => send_write(crew, at),
       () => {
-        expect 200 <= admin().call(ending, token_path(role), "").status() <= 204
-        records()
+        expect 200 <= admin().call(ending, token_path(writer_id), "").status() <= 204
+        railroad_rows()
       },
     )
 
-    expect records() == at_ending
+    expect railroad_rows() == at_ending
     if at_ending == before {
       expect writing.status() == 401
     } else {
@@ -86,19 +78,18 @@ test "nothing is saved with a token once the admin has been told that it has end
 test "a write that has passed its checks is refused if its token ends before it's saved" {
   set_time_limit(120s)
   at = each(0..writes.size)
-  (role, method, path, body) = writes[at]
-  if role == :admin { return }
+  writer_id = writer_of(at) else return
 
   with_crew(crew => {
-    send_writes(crew, at)
-    before = records()
+    for earlier in 0..at { _ = send_write(crew, earlier) }
+    before = railroad_rows()
     writing = held_up(
       "lock table defect, restriction, repair, temporary_repair in share mode",
-      () => crew.member(role).call(method, path, body),
-      () => { expect admin().delete(token_path(role)).status() == 204 },
+      () => send_write(crew, at),
+      () => { expect admin().delete(token_path(writer_id)).status() == 204 },
     )
 
-    expect is_refused(writing, 401, "token_ended") and records() == before
+    expect is_refused(writing, 401, "token_ended") and railroad_rows() == before
   })
 }
 
@@ -115,7 +106,7 @@ fn status_of(statement: sql.Statement) -> Int {
 test "a record can only be written in the caller's own name" {
   with_crew(crew => {
     _ = (hire("Ian", :inspector), hire("Sue", :supervisor))
-    (ida, ian, sam, sue) = (Inspector { id: 2 }, 5, Supervisor { id: 3 }, 6)
+    (ida, ian, sam, sue) = (Inspector { id: ida_id }, 5, Supervisor { id: sam_id }, 6)
     _ = post_defect(crew.inspector, 12)
     for (id, status) in [(ian, 403), (ida.id, 200)] {
       expect status == status_of("""

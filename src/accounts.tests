@@ -5,8 +5,8 @@ import server/two_worlds
 import ./database
 import ./main
 import ./scenes {
-  admin, hire, is_refused, listed, post_defect, post_repair, post_restriction, post_track,
-  with_crew, with_server, with_token,
+  admin, hire, ida_id, is_refused, listed, post_defect, post_repair, post_restriction, post_track,
+  sam_id, token_path, with_crew, with_key, with_server, with_token,
 }
 
 with scenarios
@@ -32,9 +32,9 @@ test "accounts may have matching names" {
 test "a token ends when it's replaced or revoked" {
   with_server(() => {
     first = hire("Ida", :inspector)
-    second = with_token("Ida", admin().post("/accounts/2/token", "").text_at("token"))
+    second = with_token("Ida", admin().post(token_path(ida_id), "").text_at("token"))
     expect first.get("/accounts").status() == 401 and second.get("/accounts").status() == 200
-    expect admin().delete("/accounts/2/token").status() == 204
+    expect admin().delete(token_path(ida_id)).status() == 204
     expect second.get("/accounts").status() == 401
     expect admin().get("/accounts/2").text_at("name") == "Ida"
     expect admin().delete("/accounts/3/token").status() == 404
@@ -84,28 +84,27 @@ test "no reply depends on what's stored of someone else's token" {
   })
 }
 
-const token_path: Str = "/accounts/2/token"
-
-fn admin_under(key: Str) -> TestClient { admin().with_header("idempotency-key", key) }
+fn admin_under(key: Str) -> TestClient { with_key(admin(), key) }
 fn status_with(token: Str) -> Int { with_token("Ida", token).get("/accounts").status() }
 
 test "a retried revocation or issue changes nothing, and no token is kept to answer it" {
   had_token = each(false, true)
   with_server(() => {
     _ = admin().post("/accounts", `{"name":"Ida","role":"inspector"}`)
-    if had_token { _ = admin().post(token_path, "") }
-    expect admin_under("k1").delete(token_path).status() == 204
-    token = admin_under("k2").post(token_path, "").text_at("token")
+    if had_token { _ = admin().post(token_path(ida_id), "") }
+    expect admin_under("k1").delete(token_path(ida_id)).status() == 204
+    token = admin_under("k2").post(token_path(ida_id), "").text_at("token")
     kill()
     start([])
 
-    expect admin_under("k1").delete(token_path).status() == 204 and status_with(token) == 200
-    retry = admin_under("k2").post(token_path, "")
+    expect admin_under("k1").delete(token_path(ida_id)).status() == 204
+      and status_with(token) == 200
+    retry = admin_under("k2").post(token_path(ida_id), "")
     expect is_refused(retry, 409, "already_done") and not retry.contains(token)
     expect status_with(token) == 200
 
-    expect admin().delete(token_path).status() == 204
-    expect is_refused(admin_under("k2").post(token_path, ""), 409, "already_done")
+    expect admin().delete(token_path(ida_id)).status() == 204
+    expect is_refused(admin_under("k2").post(token_path(ida_id), ""), 409, "already_done")
     expect status_with(token) == 401
   })
 }
@@ -114,7 +113,7 @@ test "of two issues at once under one key, one gets the working token, which a n
   with_server(() => {
     _ = hire("Ida", :inspector)
     replies = simulate(only: [], () => {
-      tasks.map_index(2, _ => admin_under("k3").post(token_path, ""))
+      tasks.map_index(2, _ => admin_under("k3").post(token_path(ida_id), ""))
     })
 
     first = if replies[0].status() == 201 { 0 } else { 1 }
@@ -122,7 +121,7 @@ test "of two issues at once under one key, one gets the working token, which a n
     token = replies[first].text_at("token")
     expect status_with(token) == 200
 
-    again = admin_under("k4").post(token_path, "")
+    again = admin_under("k4").post(token_path(ida_id), "")
     expect again.status() == 201
     expect status_with(token) == 401 and status_with(again.text_at("token")) == 200
   })
@@ -132,10 +131,10 @@ test "whatever fails, a retried issue gets a token only if the first try saved n
   set_time_limit(5m)
   with_server(() => {
     ida = hire("Ida", :inspector)
-    issuing = simulate(() => admin_under("k").post(token_path, ""))
+    issuing = simulate(() => admin_under("k").post(token_path(ida_id), ""))
 
     was_saved = ida.get("/accounts").status() == 401
-    retry = admin_under("k").post(token_path, "")
+    retry = admin_under("k").post(token_path(ida_id), "")
     expect if was_saved { is_refused(retry, 409, "already_done") } else { retry.status() == 201 }
     if issuing.end is :status(201) {
       expect was_saved and status_with(issuing.text_at("token")) == 200
@@ -152,7 +151,7 @@ test "a lift that was still arriving when its token was revoked is refused" {
       () => crew.supervisor.with_slow_body(1s).post("/restrictions/1/lift", "\{        }"),
       () => {
         wait(300ms)
-        expect admin().delete("/accounts/3/token").status() == 204
+        expect admin().delete(token_path(sam_id)).status() == 204
         expect listed("/restrictions?lifted=true") == []
       },
     )

@@ -1,8 +1,9 @@
 import server/scenarios { TestClient, anonymous, move_clock }
-import ./samples { every_row, reads, writes }
+import ./samples { every_row, reads, send_write, writes }
 import ./scenes {
-  Crew, admin, hire, is_refused, listed, outcome, patch_normal, post_defect, post_lift, post_repair,
-  post_restriction, post_stretch, profile, slow, with_crew, with_defect_at, with_token,
+  admin, hire, ida_id, is_refused, listed, outcome, patch_normal, post_defect, post_lift,
+  post_repair, post_restriction, post_stretch, profile, slow, token_path, with_crew, with_defect_at,
+  with_key, with_token,
 }
 
 with scenarios
@@ -134,13 +135,6 @@ test "a body may have 65,536 bytes and no more, even where the route takes none"
 
 // ## Retries
 
-fn send_write(crew: Crew, at: Size, key: Str? = none) -> scenarios.Reply {
-  (role, method, path, body) = writes[at]
-  var client = crew.member(role)
-  if key is some(text) { client = client.with_header("idempotency-key", text) }
-  client.call(method, path, body)
-}
-
 // Every route has a sample, so this covers those that are added later.
 test "while its key lasts, no write is done twice, whichever other has been sent since" {
   set_time_limit(120s)
@@ -168,7 +162,7 @@ test "while its key lasts, no write is done twice, whichever other has been sent
 test "a retry doesn't place a restriction twice, even if a reply is lost" {
   with_crew(crew => {
     _ = post_defect(crew.inspector, 12)
-    ida = crew.inspector.with_header("idempotency-key", "k")
+    ida = with_key(crew.inspector, "k")
     _ = simulate(only: [:lost_reply], () => post_restriction(ida, 1, 11, 13, 10))
     expect post_restriction(ida, 1, 11, 13, 10).status() == 201
     expect listed("/restrictions").size == 1
@@ -178,10 +172,9 @@ test "a retry doesn't place a restriction twice, even if a reply is lost" {
 test "a retry doesn't place a restriction twice, even with a new token" {
   with_crew(crew => {
     _ = post_defect(crew.inspector, 12)
-    first = post_restriction(crew.inspector.with_header("idempotency-key", "k"), 1, 11, 13, 10)
-    ida = with_token("Ida", admin().post("/accounts/2/token", "").text_at("token"))
-    expect post_restriction(ida.with_header("idempotency-key", "k"), 1, 11, 13, 10).body
-      == first.body
+    first = post_restriction(with_key(crew.inspector, "k"), 1, 11, 13, 10)
+    ida = with_token("Ida", admin().post(token_path(ida_id), "").text_at("token"))
+    expect post_restriction(with_key(ida, "k"), 1, 11, 13, 10).body == first.body
     expect listed("/restrictions") == [1]
   })
 }
@@ -189,8 +182,8 @@ test "a retry doesn't place a restriction twice, even with a new token" {
 test "a key that was used before never stands in for a different restriction" {
   with_crew(crew => {
     _ = post_defect(crew.inspector, 12)
-    ida = crew.inspector.with_header("idempotency-key", "k")
-    ian = hire("Ian", :inspector).with_header("idempotency-key", "k")
+    ida = with_key(crew.inspector, "k")
+    ian = with_key(hire("Ian", :inspector), "k")
     expect post_restriction(ida, 1, 11, 13, 10).int_at("placed_by") == 2
     expect post_restriction(ian, 1, 11, 13, 10).int_at("placed_by") == 5
     expect is_refused(post_restriction(ida, 1, 11, 13, 5), 409, "key_reused")
@@ -200,7 +193,7 @@ test "a key that was used before never stands in for a different restriction" {
 
 test "a write that had nothing to do the first time isn't done by its retry" {
   with_crew(crew => {
-    (ida, sam) = (crew.inspector, crew.supervisor.with_header("idempotency-key", "k"))
+    (ida, sam) = (crew.inspector, with_key(crew.supervisor, "k"))
     _ = (post_defect(ida, 12), post_restriction(ida, 1, 11, 13, 10))
     expect outcome(post_stretch(sam, 10, 20)) == ([], [1])
     _ = post_repair(ida, 1)
@@ -211,7 +204,7 @@ test "a write that had nothing to do the first time isn't done by its retry" {
 
 test "a refused write uses up no key, and a retry of the one that worked gets its reply" {
   with_defect_at(11, crew => {
-    retrying = crew.supervisor.with_header("idempotency-key", "k")
+    retrying = with_key(crew.supervisor, "k")
     _ = post_restriction(crew.inspector, 1, 10, 12, 10)
     expect is_refused(post_lift(retrying, 1), 409, "not_repaired")
 
@@ -224,7 +217,7 @@ test "a refused write uses up no key, and a retry of the one that worked gets it
 
 test "a key lasts 24 hours, however often it's retried" {
   with_crew(_ => {
-    retrying = admin().with_header("idempotency-key", "k")
+    retrying = with_key(admin(), "k")
     _ = (retrying.patch("/tracks/1", `{"normal_mph":79}`), patch_normal(30))
     for (pause, mph) in [(24h - 1m, 30), (2m, 79)] {
       move_clock(pause)

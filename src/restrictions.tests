@@ -4,7 +4,7 @@ import server/scenarios { kill, move_clock, start }
 import ./scenes {
   Crew, admin, from_now, held_up, hire, is_refused, listed, outcome, patch_normal, post_approval,
   post_defect, post_lift, post_repair, post_restriction, post_stretch, post_temporary, post_track,
-  profile, slow, statuses, with_crew, with_defect, with_defect_at, with_work_done,
+  profile, slow, statuses, with_crew, with_defect, with_defect_at, with_key, with_work_done,
 }
 import ./values { Miles }
 
@@ -436,7 +436,7 @@ test "when lifts race, each restriction is in the reply of just the supervisor o
 test "whatever fails, a stretch's lifts are saved together or not at all, and a retry names them" {
   set_time_limit(5m)
   with_work_done(crew => {
-    sam = crew.supervisor.with_header("idempotency-key", "k")
+    sam = with_key(crew.supervisor, "k")
     lifting = simulate(() => post_stretch(sam, 10, 20))
 
     lifted = listed("/restrictions?lifted=true")

@@ -1,8 +1,8 @@
 // A request to each route that works in `with_crew`, for the tests that cover every route.
-import server/scenarios { fill_in_path, served_routes }
+import server/scenarios { Reply, fill_in_path, served_routes }
 import server/test_db
 import ./access { Role }
-import ./scenes { admin, with_server }
+import ./scenes { Crew, admin, with_key, with_server }
 
 // Each of these works once, in this order, for the role beside it.
 pub const writes: List<(Role, Text, Text, Text)> = [
@@ -34,10 +34,22 @@ pub const reads: List<Text> = [
   "/temporary-repairs/1",
 ]
 
+// Sends the write at that position, as the role that may.
+pub fn send_write(crew: Crew, at: Size, key: Str? = none) -> Reply {
+  (role, method, path, body) = writes[at]
+  client = if key is some(text) { with_key(crew.member(role), text) } else { crew.member(role) }
+  client.call(method, path, body)
+}
+
 pub fn every_row() -> List<List<Text?>> {
+  test_db.rows("select account::text from account order by 1") + railroad_rows()
+}
+
+// This leaves out the accounts, whose rows change when a token ends.
+pub fn railroad_rows() -> List<List<Text?>> {
   test_db.rows("""
-    select account::text from account union all select track::text from track
-      union all select defect::text from defect union all select repair::text from repair
+    select track::text from track union all select defect::text from defect
+      union all select repair::text from repair
       union all select restriction::text from restriction
       union all select temporary_repair::text from temporary_repair
     order by 1

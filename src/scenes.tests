@@ -28,6 +28,12 @@ pub fn with_token(name: Str, token: Str) -> TestClient {
 
 pub fn admin() -> TestClient { with_token("admin", admin_token) }
 
+pub fn with_key(client: TestClient, key: Str) -> TestClient {
+  client.with_header("idempotency-key", key)
+}
+
+pub fn token_path(account_id: Int) -> Text { "/accounts/{account_id}/token" }
+
 pub fn is_refused(reply: Reply, status: Int, code: Str) -> Bool {
   reply.status() == status and reply.text_at("code") == code
 }
@@ -54,10 +60,15 @@ pub fn patch_normal(mph: Int, track_id: Int = 1) -> Reply {
 pub fn hire(name: Str, role: Role) -> TestClient {
   body = json.object().put("name", name).put("role", role).finish()
   id = admin().post("/accounts", body).int_at("id")
-  with_token(name, admin().post("/accounts/{id}/token", "").text_at("token"))
+  with_token(name, admin().post(token_path(id), "").text_at("token"))
 }
 
 pub data Crew { inspector: TestClient, supervisor: TestClient, dispatcher: TestClient }
+
+// The crew's account ids, if they're the first to be hired.
+pub const ida_id = 2
+pub const sam_id = 3
+pub const dee_id = 4
 
 pub fn Crew.member(self, role: Role) -> TestClient {
   match role {
@@ -265,7 +276,7 @@ pub fn held_up(lock: Sql, write: fn() -> Reply, meanwhile: fn()) -> Reply {
 // Holds up one of Ida's writes once it has passed its checks, and has its id and its time, since a
 // foreign key needs her account's row.
 pub fn overtaken(write: fn() -> Reply, overtake: fn()) -> Reply {
-  held_up("select 1 from account where id = 2 for update", write, overtake)
+  held_up("select 1 from account where id = {ida_id} for update", write, overtake)
 }
 
 // Holds a lock in the database, and returns whether a request was waiting for it when it let go. A
