@@ -27,6 +27,64 @@ pub type Status = withdrawn | superseded | expired | holding | pending
 pub Status is Json
 pub Status is Row
 
+// A temporary repair as it's saved, and its status now. `restriction_ids` are those that it eases
+// while it's holding.
+data WithStatus is Row {
+  id: Int,
+  defect_id: Int,
+  description: Text,
+  mph: Mph,
+  restriction_ids: List<Int>,
+  expires_at: Moment,
+  recorded_by: Int,
+  recorded_at: Moment,
+  approved_by: Int?,
+  approved_at: Moment?,
+  withdrawn_by: Int?,
+  withdrawn_at: Moment?,
+  status: Status,
+}
+
+// A status is worked out each time that it's read, so nobody has to act for it to change.
+fn with_status(rows: sql.Rows<TemporaryRepairs>) -> sql.Rows<WithStatus> {
+  """
+    select *,
+      case
+        when withdrawn_at is not null then 'withdrawn'
+        when exists (
+          select 1 from {access.temporary_repairs()} later
+          where later.defect_id = temporary_repair.defect_id
+            and later.id > temporary_repair.id and later.approved_at is not null
+        ) then 'superseded'
+        when expires_at <= now() then 'expired'
+        when approved_at is not null then 'holding'
+        else 'pending'
+      end as status
+    from {rows}
+    """
+}
+
+fn find_with_status(edit tx: Tx, id: Int) -> WithStatus {
+  error.found(tx.find<WithStatus>(with_status(access.temporary_repairs()), id))
+}
+
+fn of_defects(defect_ids: [Int], status: Status) -> sql.Rows<WithStatus> {
+  with_status(access.temporary_repairs().where("defect_id = any({defect_ids})"))
+    .where("status = {status}")
+}
+
+// A defect has at most one temporary repair that's holding, so a restriction has at most one
+// easing.
+pub fn find_easings(edit tx: Tx, defect_ids: [Int]) -> List<Easing> {
+  if defect_ids.is_empty() { return [] }
+
+  tx.all<Easing>("""
+    select unnest(restriction_ids) as restriction_id, id as temporary_repair_id, mph, expires_at
+    from {of_defects(defect_ids, :holding)}
+    """)
+}
+
+// The record that callers are shown.
 data TemporaryRepair is Row {
   id: Id<TemporaryRepairs>,
   defect_id: Int,
@@ -45,47 +103,23 @@ data TemporaryRepair is Row {
 
 TemporaryRepair is Json { writes_null = true }
 
-// A status is worked out each time that it's read, so nobody has to act for it to change. So is
-// `raises_restriction_ids`, but only from columns that are never rewritten. With a join for those,
-// Postgres may read every restriction for each record.
-fn with_status(rows: sql.Rows<TemporaryRepairs>) -> sql.Rows<TemporaryRepair> {
+// `raises_restriction_ids` comes only from columns that are never rewritten, so it never changes.
+// Each restriction is looked up by its id, which keeps Postgres from reading that whole table for
+// each record.
+fn as_records(rows: sql.Rows<TemporaryRepairs>) -> sql.Rows<TemporaryRepair> {
   """
     select *,
       array(
-        select saved.id from unnest(temporary_repair.restriction_ids) saved (id)
-        where (select mph from {access.restrictions()} where id = saved.id) < temporary_repair.mph
-        order by saved.id
-      ) as raises_restriction_ids,
-      case
-        when withdrawn_at is not null then 'withdrawn'
-        when exists (
-          select 1 from {access.temporary_repairs()} later
-          where later.defect_id = temporary_repair.defect_id
-            and later.id > temporary_repair.id and later.approved_at is not null
-        ) then 'superseded'
-        when expires_at <= now() then 'expired'
-        when approved_at is not null then 'holding'
-        else 'pending'
-      end as status
-    from {rows}
+        select eased.id from unnest(saved.restriction_ids) eased (id)
+        where (select mph from {access.restrictions()} where id = eased.id) < saved.mph
+        order by eased.id
+      ) as raises_restriction_ids
+    from {with_status(rows)} saved
     """
 }
 
-fn find(edit tx: Tx, id: Int) -> TemporaryRepair? {
-  tx.find<TemporaryRepair>(with_status(access.temporary_repairs()), id)
-}
-
-// A defect has at most one temporary repair that's holding, so a restriction has at most one
-// easing.
-pub fn find_easings(edit tx: Tx, defect_ids: [Int]) -> List<Easing> {
-  if defect_ids.is_empty() { return [] }
-
-  of_defects = with_status(access.temporary_repairs().where("defect_id = any({defect_ids})"))
-  tx.all<Easing>("""
-    select unnest(restriction_ids) as restriction_id, id as temporary_repair_id, mph, expires_at
-    from {access.temporary_repairs()}
-    where id in (select id from {of_defects} shown where status = 'holding')
-    """)
+fn read_record(edit tx: Tx, id: Int) -> TemporaryRepair {
+  row.required(tx.find<TemporaryRepair>(as_records(access.temporary_repairs()), id))
 }
 
 type MovingMph = Mph where it >= 1
@@ -142,11 +176,11 @@ fn record(
       array(select id from {access.restrictions()} where defect_id = {defect.id}))
     returning id
     """))
-  Created(row.required(find(edit tx, id)))
+  Created(read_record(edit tx, id))
 }
 
 fn approve(supervisor: Supervisor, edit tx: Tx, id: Int) -> TemporaryRepair {
-  status = error.found(find(edit tx, id)).status
+  status = find_with_status(edit tx, id).status
   status.check_not_ended()
   if status == :holding {
     fail error.conflict("it has already been approved", code: "already_approved")
@@ -156,25 +190,24 @@ fn approve(supervisor: Supervisor, edit tx: Tx, id: Int) -> TemporaryRepair {
     update {access.temporary_repairs_to_approve(supervisor)}
     set approved_by = {supervisor.id}, approved_at = now() where id = {id}
     """)
-  row.required(find(edit tx, id))
+  read_record(edit tx, id)
 }
 
 fn withdraw(inspector: Inspector, edit tx: Tx, id: Int) -> TemporaryRepair {
-  target = error.found(find(edit tx, id))
+  target = find_with_status(edit tx, id)
   target.status.check_not_ended()
 
   // The work may have failed, so approving a renewal mustn't let trains over it again.
   var ids: List<Int> = [id]
   if target.status == :holding {
-    of_defect = with_status(access.temporary_repairs().where("defect_id = {target.defect_id}"))
-    ids += tx.all<Int>("select id from {of_defect} shown where status = 'pending'")
+    ids += tx.all<Int>("select id from {of_defects([target.defect_id], :pending)}")
   }
 
   tx.must_change("""
     update {access.temporary_repairs_to_withdraw(inspector)}
     set withdrawn_by = {inspector.id}, withdrawn_at = now() where id = any({ids})
     """)
-  row.required(find(edit tx, id))
+  read_record(edit tx, id)
 }
 
 fn Status.check_not_ended(self) {
@@ -199,11 +232,11 @@ fn list_temporary_repairs(
   var saved = access.temporary_repairs()
   if filter.track_id is some(id) { saved = saved.where("track_id = {id}") }
   if filter.defect_id is some(id) { saved = saved.where("defect_id = {id}") }
-  var rows = with_status(saved)
+  var rows = as_records(saved)
   if filter.status is some(status) { rows = rows.where("status = {status}") }
   db.page<TemporaryRepair>(rows, "id", paging.page())
 }
 
 fn show_temporary_repair(_: SignedIn<Bearer>, id: Int) -> TemporaryRepair {
-  error.found(db.find<TemporaryRepair>(with_status(access.temporary_repairs()), id))
+  error.found(db.find<TemporaryRepair>(as_records(access.temporary_repairs()), id))
 }
