@@ -25,7 +25,6 @@ pub data InForce {
   defect_id: Int,
   defect_milepost: Milepost,
   defect_description: Text,
-  defect_has_temporary_repair: Bool,
   easing: Easing? = none,
 } where from_milepost < to_milepost
 

@@ -1,6 +1,7 @@
 // Tells a dispatcher the speed on each segment of a trip, and what's responsible for it.
 import error
 import json { Json }
+import sql { Row }
 import server/db { Tx }
 import server/http { SignedIn }
 import server/row
@@ -152,8 +153,12 @@ fn Trip.route_on(self, track: Track) -> Route {
   Route { from, to }
 }
 
+// `may_be_eased` is only a shortcut. It says that the defect has ever had a temporary repair, and
+// most haven't, so most trips need no second query for their easings.
+data Found is Row { restriction: InForce, may_be_eased: Bool }
+
 // They're in the order that they were placed, which settles ties. They're sorted here, since a
-// proof can't see an `order by`. With `exists` for the count, Postgres may read that whole table.
+// proof can't see an `order by`.
 fn find_in_force(edit tx: Tx, track_id: Int, span: Span, until: Moment) -> List<InForce> {
   claim if succeeds { briefing.is_in_order_placed(result) }
   claim if succeeds {
@@ -162,23 +167,25 @@ fn find_in_force(edit tx: Tx, track_id: Int, span: Span, until: Moment) -> List<
     }
   }
 
-  var found = tx.all<InForce>("""
+  // Counting a defect's temporary repairs goes by an index, so Postgres never reads all of them.
+  found = tx.all<Found>("""
     select restriction.id, from_milepost, to_milepost, mph, defect_id,
       defect.milepost as defect_milepost, defect.description as defect_description,
       (select count(*) from {access.temporary_repairs()} where defect_id = defect.id) > 0
-        as defect_has_temporary_repair
+        as may_be_eased
     from {access.restrictions()} join {access.defects()} on defect.id = defect_id
     where restriction.track_id = {track_id}
       and lifted_at is null and (starts_at is null or starts_at <= {until})
       and from_milepost < {span.to} and {span.from} < to_milepost
     """)
-  found.sort_by_int(restriction => restriction.id)
-
-  // Most trips have none of these, and so need no second query.
-  defect_ids = found.filter(it => it.defect_has_temporary_repair).map(it => it.defect_id)
+  defect_ids = found.filter_map(it => if it.may_be_eased { it.restriction.defect_id } else { none })
   easings = temporary_repairs.find_easings(edit tx, defect_ids)
-  ease(edit found, easings, until)
-  found
+
+  var in_force = List<InForce>()
+  for it in take found { in_force.push(it.restriction) }
+  in_force.sort_by_int(restriction => restriction.id)
+  ease(edit in_force, easings, until)
+  in_force
 }
 
 // The restriction has one of its own easings that outlasts the trip, unless there's none.
