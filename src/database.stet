@@ -1,7 +1,13 @@
-// The tables, and the rules that the database keeps whichever route or program writes to it.
-import server/db
+// The clock, the tables, and the rules that the database keeps whichever route or program writes to
+// it.
+import server/db { Tx }
 import server/db_rules
 import server/idempotency_sql
+import server/row
+
+// Every copy of the server goes by the database's clock. It stands still during a transaction, so
+// this is also the time that the transaction's records are given.
+pub fn now(edit tx: Tx) -> Moment { row.required(tx.one<Moment>("select now()")) }
 
 pub type Migrations {}
 

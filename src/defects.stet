@@ -26,6 +26,12 @@ pub data Defect is Json, Row {
   logged_at: Moment,
 }
 
+pub fn find_with_track(edit tx: Tx, id: Int) -> (Defect, Track) {
+  defect = error.found(tx.find<Defect>(access.defects(), id))
+  track = row.required(tx.find<Track>(access.tracks(), defect.track_id))
+  (defect, track)
+}
+
 data NewDefect is Json { milepost: Milepost, description: Description }
 
 fn log_defect(inspector: Inspector, edit tx: Tx, track_id: Int, new: NewDefect) -> Created<Defect> {

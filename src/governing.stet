@@ -1,4 +1,4 @@
-// Works out which limit governs each stretch of a track, from the limits that are in force.
+// Works out which limit governs at each point of a trip, from the limits that are in force.
 import ./values { Milepost, Mph }
 
 // The ground between two mileposts. Two spans that only meet at a milepost don't overlap.
@@ -60,7 +60,7 @@ pub spec fn run_between(found: [Segment], from: Milepost, to: Milepost) -> Bool 
 }
 
 // Splits a trip into segments, in order of milepost. Where equal limits overlap, the earlier in
-// `limits` is the cause. It reads all the limits for each stretch, so its time is quadratic.
+// `limits` is the cause. It reads all the limits for each piece, so its time is quadratic.
 pub fn segments(trip: Span, normal: Mph, limits: [Limit]) -> List<Segment> {
   claim never panics
   claim terminates
@@ -72,16 +72,17 @@ pub fn segments(trip: Span, normal: Mph, limits: [Limit]) -> List<Segment> {
   while at < trip.to {
     invariant at <= trip.to and run_between(found, trip.from, at)
 
-    stretch = stretch_at(Span { from: at, to: trip.to }, normal, limits)
-    append(edit found, stretch)
-    at = stretch.span.to
+    piece = piece_at(Span { from: at, to: trip.to }, normal, limits)
+    append(edit found, piece)
+    at = piece.span.to
   }
 
   found
 }
 
-// Returns the first part of `ahead`, for as far as one limit or the normal speed governs.
-fn stretch_at(ahead: Span, normal: Mph, limits: [Limit]) -> Segment {
+// Returns the first piece of `ahead`, which runs for as far as one limit or the normal speed
+// governs.
+fn piece_at(ahead: Span, normal: Mph, limits: [Limit]) -> Segment {
   claim result.span.from == ahead.from and result.span.to <= ahead.to
   claim is_safe(result, normal, limits) and is_explained(result, normal, limits)
 
@@ -128,12 +129,12 @@ fn speed_under(index: Size?, normal: Mph, limits: [Limit]) -> Mph {
   if index is some(i) { limits[i].mph } else { normal }
 }
 
-// Adds the stretch that comes next, as part of the last segment if the speed is the same.
-fn append(edit found: List<Segment>, stretch: Segment) {
-  if edit found.last() is some(last) and last.mph == stretch.mph {
-    last.span = Span { from: last.span.from, to: stretch.span.to }
-    last.causes.extend(stretch.causes)
+// Adds the piece that comes next, as part of the last segment if the speed is the same.
+fn append(edit found: List<Segment>, piece: Segment) {
+  if edit found.last() is some(last) and last.mph == piece.mph {
+    last.span = Span { from: last.span.from, to: piece.span.to }
+    last.causes.extend(piece.causes)
   } else {
-    found.push(stretch)
+    found.push(piece)
   }
 }

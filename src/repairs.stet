@@ -28,6 +28,11 @@ pub fn is_repaired(edit tx: Tx, defect_id: Int) -> Bool {
   tx.find<Repair>(access.repairs(), defect_id) is not none
 }
 
+// A repaired defect gets no new restriction or temporary repair.
+pub fn check_unrepaired(edit tx: Tx, defect_id: Int, take message: error.Sentence) {
+  if is_repaired(edit tx, defect_id) { fail error.conflict(message, code: "already_repaired") }
+}
+
 data NewRepair is Json { description: Description }
 
 fn record_repair(

@@ -7,6 +7,7 @@ import server/http { Created, SignedIn }
 import server/row
 import server/verbs { Verbs }
 import ./access { Bearer, Inspector, Supervisor }
+import ./database
 import ./defects { Defect }
 import ./repairs
 import ./tracks { Track }
@@ -51,9 +52,7 @@ fn NewRestriction.check_protects(self, defect: Defect, track: Track) {
       and @from_milepost <= defect.milepost <= @to_milepost
       and @mph < track.highest_normal_mph)
 
-  values.check_range(@from_milepost, @to_milepost)
-  track.check_has(@from_milepost)
-  track.check_has(@to_milepost)
+  track.check_has_range(@from_milepost, @to_milepost)
   if defect.milepost < @from_milepost or defect.milepost > @to_milepost {
     fail error.bad_request("the range must reach the defect's milepost", code: "misses_defect")
   }
@@ -76,18 +75,12 @@ fn place(
   defect_id: Int,
   new: NewRestriction,
 ) -> Created<Restriction> {
-  defect = error.found(tx.find<Defect>(access.defects(), defect_id))
-  track = row.required(tx.find<Track>(access.tracks(), defect.track_id))
+  (defect, track) = defects.find_with_track(edit tx, defect_id)
   new.check_protects(defect, track)
-  if new.starts_at is some(starts_at) {
-    // now() is the same throughout a transaction, so this is what's saved as `placed_at`.
-    check_start(starts_at, row.required(tx.one<Moment>("select now()")))
-  }
+  if new.starts_at is some(starts_at) { check_start(starts_at, database.now(edit tx)) }
 
   // Otherwise the old repair would let the new restriction be lifted with no work done.
-  if repairs.is_repaired(edit tx, defect_id) {
-    fail error.conflict("that defect has been repaired, so log a new one", code: "already_repaired")
-  }
+  repairs.check_unrepaired(edit tx, defect_id, "that defect has been repaired, so log a new one")
 
   Created(row.required(tx.execute_one<Restriction>("""
     insert into {access.restrictions_to_place(inspector)}
@@ -119,15 +112,8 @@ fn lift(supervisor: Supervisor, edit tx: Tx, id: Int) -> Restriction {
   )
 }
 
+// The ground over which a supervisor lifts restrictions in one call.
 data Stretch is Json { from_milepost: Milepost, to_milepost: Milepost }
-
-fn Stretch.check_is_on(self, track: Track) {
-  claim succeeds == (track.from_milepost <= @from_milepost < @to_milepost <= track.to_milepost)
-
-  values.check_range(@from_milepost, @to_milepost)
-  track.check_has(@from_milepost)
-  track.check_has(@to_milepost)
-}
 
 data LiftReport is Json { lifted: List<Restriction>, remaining: List<Restriction> }
 
@@ -138,7 +124,8 @@ fn lift_stretch(
   track_id: Int,
   stretch: Stretch,
 ) -> LiftReport {
-  stretch.check_is_on(error.found(tx.find<Track>(access.tracks(), track_id)))
+  track = error.found(tx.find<Track>(access.tracks(), track_id))
+  track.check_has_range(stretch.from_milepost, stretch.to_milepost)
   var lifted = tx.execute_all<Restriction>("""
     update {access.restrictions_to_lift(supervisor)}
     set lifted_by = {supervisor.id}, lifted_at = now()

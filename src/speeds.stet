@@ -4,10 +4,10 @@ import json { Json }
 import sql { Row }
 import server/db { Tx }
 import server/http { SignedIn }
-import server/row
 import server/verbs { Verbs }
 import ./access { Bearer }
 import ./briefing { Easing, InForce, Route, SegmentView }
+import ./database
 import ./governing { Span }
 import ./temporary_repairs
 import ./tracks { Track }
@@ -125,9 +125,8 @@ fn survey(edit tx: Tx, track_id: Int, trip: Trip) -> Survey {
   track = error.found(tx.find<Track>(access.tracks(), track_id))
   route = trip.route_on(track)
 
-  // Every copy of the server goes by the database's clock. An `until` that has passed adds nothing,
-  // and mustn't hide what has started since.
-  as_of = row.required(tx.one<Moment>("select now()"))
+  // An `until` that has passed adds nothing, and mustn't hide what has started since.
+  as_of = database.now(edit tx)
   until = max(as_of, trip.until else as_of)
   in_force = find_in_force(edit tx, track_id, route.span(), until)
   Survey { normal_mph: track.normal_mph, route, as_of, until, in_force }

@@ -4,7 +4,7 @@ import ./scenes {
   Crew, admin, is_refused, patch_normal, post_defect, post_lift, post_repair, post_restriction,
   post_track, profile, slow, with_crew, with_defect, with_defect_at,
 }
-import ./values { NormalMph }
+import ./values { MovingMph }
 
 with scenarios
 
@@ -113,10 +113,10 @@ test "a restriction at the old normal speed can be placed only once that's been 
   })
 }
 
-type SpeedChanges = List<NormalMph> where it.size <= 4
+type SpeedChanges = List<MovingMph> where it.size <= 4
 
 test "at no speed that a track has had is a train given more than an inspector asked for" (
-  first: NormalMph,
+  first: MovingMph,
   changes: SpeedChanges,
   asked: Mph,
 ) {

@@ -10,10 +10,11 @@ import server/row_ids { Id }
 import server/verbs { Verbs }
 import ./access { Bearer, Inspector, Supervisor, TemporaryRepairs }
 import ./briefing { Easing }
-import ./defects { Defect }
+import ./database
+import ./defects
 import ./repairs
 import ./tracks { Track }
-import ./values { Description, Mph, Paging }
+import ./values { Description, MovingMph, Mph, Paging }
 
 pub fn add_routes(edit router: http.Router<Bearer>) {
   router.change("POST /defects/:defect_id/temporary-repairs", record)
@@ -122,8 +123,6 @@ fn read_record(edit tx: Tx, id: Int) -> TemporaryRepair {
   row.required(tx.find<TemporaryRepair>(as_records(access.temporary_repairs()), id))
 }
 
-type MovingMph = Mph where it >= 1
-
 data NewTemporaryRepair is Json { description: Description, mph: MovingMph, expires_at: Moment }
 
 const max_lifetime = 24h * 30
@@ -159,13 +158,9 @@ fn record(
   defect_id: Int,
   new: NewTemporaryRepair,
 ) -> Created<TemporaryRepair> {
-  defect = error.found(tx.find<Defect>(access.defects(), defect_id))
-  track = row.required(tx.find<Track>(access.tracks(), defect.track_id))
-  new.check_limits(track, row.required(tx.one<Moment>("select now()")))
-  if repairs.is_repaired(edit tx, defect_id) {
-    fail error.conflict("that defect has been repaired", code: "already_repaired")
-  }
-
+  (defect, track) = defects.find_with_track(edit tx, defect_id)
+  new.check_limits(track, database.now(edit tx))
+  repairs.check_unrepaired(edit tx, defect_id, "that defect has been repaired")
   check_is_restricted(edit tx, defect_id, new.mph)
 
   id = row.required(tx.execute_one<Int>("""

@@ -7,7 +7,7 @@ import server/http { Created, SignedIn }
 import server/row_ids { Id }
 import server/verbs { Verbs }
 import ./access { Admin, Bearer, Tracks }
-import ./values { Milepost, Mph, Name, NormalMph, Paging }
+import ./values { Milepost, MovingMph, Mph, Name, Paging }
 
 pub fn add_routes(edit router: http.Router<Bearer>) {
   router.change("POST /tracks", add_track)
@@ -21,9 +21,9 @@ pub data Track is Json, Row {
   name: Text,
   from_milepost: Milepost,
   to_milepost: Milepost,
-  normal_mph: NormalMph,
+  normal_mph: MovingMph,
   // The highest that `normal_mph` has ever been, which the database keeps.
-  highest_normal_mph: NormalMph,
+  highest_normal_mph: MovingMph,
 }
 
 // Refuses a milepost that isn't on the track. Both of its ends are.
@@ -33,6 +33,15 @@ pub fn Track.check_has(self, milepost: Milepost) {
   if milepost < @from_milepost or milepost > @to_milepost {
     fail error.bad_request("that milepost isn't on the track", code: "off_track")
   }
+}
+
+// Refuses a range that doesn't run up the mileposts, and then one that leaves the track.
+pub fn Track.check_has_range(self, from: Milepost, to: Milepost) {
+  claim succeeds == (@from_milepost <= from < to <= @to_milepost)
+
+  values.check_range(from, to)
+  @check_has(from)
+  @check_has(to)
 }
 
 // A lowered normal speed may be raised again, so this goes by the track's highest.
@@ -46,7 +55,7 @@ data NewTrack is Json {
   name: Name,
   from_milepost: Milepost,
   to_milepost: Milepost,
-  normal_mph: NormalMph,
+  normal_mph: MovingMph,
 }
 
 // The database says which names match, by `name_key` in database.stet.
@@ -68,7 +77,7 @@ fn show_track(_: SignedIn<Bearer>, id: Int) -> Track {
   error.found(db.find<Track>(access.tracks(), id))
 }
 
-data NewSpeed is Json { normal_mph: NormalMph }
+data NewSpeed is Json { normal_mph: MovingMph }
 
 fn set_normal_speed(admin: Admin, edit tx: Tx, id: Int, new: NewSpeed) -> Track {
   error.found(tx.execute_one<Track>("""

@@ -14,7 +14,9 @@ pub fn check_range(from: Milepost, to: Milepost) {
 
 // A limit of 0 stops trains.
 pub type Mph = Int where 0 <= it <= 500
-pub type NormalMph = Mph where it >= 1
+
+// A track's normal speed, or a temporary repair's, neither of which can stop trains.
+pub type MovingMph = Mph where it >= 1
 
 // Postgres can't store a NUL.
 type StorableText = Text where not it.has('\u{0}'), "can't contain a NUL character"

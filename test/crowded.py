@@ -69,7 +69,7 @@ def check():
     miles = COUNT * 2
     must(ADMIN, "/tracks", {"name": "Main", "from_milepost": 0, "to_milepost": miles, "normal_mph": 500})
 
-    # Each restriction lies inside the one before it, which makes the most stretches.
+    # Each restriction lies inside the one before it, which makes the most pieces.
     def place(i):
         finding = {"milepost": COUNT, "description": LONGEST_DESCRIPTION}
         defect = must(inspector, "/tracks/1/defects", finding, i)
