@@ -181,7 +181,7 @@ Reading the request and writing the JSON are only tested too. So is that `as_of`
 The database doesn't know who is calling. That each of those names the caller is **checked on every call** by this server, in src/access.stet.
 
 **Only tested,** besides the above: who may call each route, that a lift leaves the other restrictions in force, a temporary repair's status and what that refuses, that trains keep to a holding one's speed, which ones a withdrawal ends, what's in `raises_restriction_ids`, that a retry isn't done twice, that every route refuses what it doesn't read, that text is saved exactly as it was sent, that a start within 90 days and a name that matches no other are accepted, the order of refusals, and that no reply depends on someone else's token.
-- The server is compared with a stretch-by-stretch model, through placings, repairs, lifts by id and by stretch, temporary repairs, approvals, withdrawals, changes of normal speed, passing time and restarts. That test also checks that lifting a stretch changes no speed outside it, or for an unrepaired defect. It checks too that trains keep to a holding temporary repair's speed at its unrepaired defect, that none of the defect's can be made to hold once that's withdrawn, and that no restriction is eased unless the approved record named it.
+- The server is compared with a section-by-section model, through placings, repairs, lifts by id and by stretch, temporary repairs, approvals, withdrawals, changes of normal speed, passing time and restarts. That test also checks that lifting a stretch changes no speed outside it, or for an unrepaired defect. It checks too that trains keep to a holding temporary repair's speed at its unrepaired defect, that none of the defect's can be made to hold once that's withdrawn, and that no restriction is eased unless the approved record named it.
 - Every write is retried under its key after each other write, and has to change nothing.
 - Generated cases try histories of normal speeds, starts in any time zone, and spellings of tracks' names.
 - Other tests race lifts by id and by stretch, two matching names, two approvals, an approval against a withdrawal, a withdrawal against its renewal's recording or approval, two issues of a token under one key, a placing against a temporary repair, either of those against its defect's repair, each record's write against the end of its token, and writes against a dispatcher's reads. They also try crashes, a lost database, generated requests, and upgrades from earlier releases' tables, including ones with matching names, a distant start and older temporary repairs.

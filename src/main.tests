@@ -1,4 +1,4 @@
-// Compares the server with a model that's written from the spec, a stretch of track at a time.
+// Compares the server with a model that's written from the spec, a section of track at a time.
 import json
 import time
 import server/scenarios { Reply, kill, move_clock, start }
@@ -12,7 +12,7 @@ import ./values { Miles }
 with scenarios
 
 // Every range ends at two of these, so ranges often meet or overlap, and may lie apart. They
-// include the track's ends. Stretch n is the ground from post n to the next.
+// include the track's ends. Section n is the ground from post n to the next.
 const mileposts: List<Miles> = [0, 0.5, 2.999, 3, 3.001, 9.75, 10, 100]
 
 type Post = Int where 0 <= it <= 7
@@ -104,7 +104,7 @@ data Blame {
   eased_until: Moment?,
 }
 
-data StretchSpeed { stretch: Int, mph: Int, blame: Blame? = none }
+data SectionSpeed { section: Int, mph: Int, blame: Blame? = none }
 
 fn Defect.description(self) -> Text { "defect number {@id}" }
 fn time_at(hour: Int) -> Text { "2027-03-0{1 + hour / 24}T{(hour % 24).zero_pad(2)}:00:00Z" }
@@ -116,12 +116,12 @@ fn Temporary.status(self, hour: Int) -> Text {
   if @is_approved { "holding" } else { "pending" }
 }
 
-fn Model.speed_on(self, stretch: Int, until_hour: Int) -> StretchSpeed {
-  var speed = StretchSpeed { stretch, mph: @normal_mph[1] }
+fn Model.speed_on(self, section: Int, until_hour: Int) -> SectionSpeed {
+  var speed = SectionSpeed { section, mph: @normal_mph[1] }
   for at, placed in @placed {
     (order, defect) = (placed.order, @defects[placed.defect_at])
     has_started = placed.start_hour <= @hour or placed.start_hour <= until_hour
-    is_here = defect.track_id == 1 and order.from <= stretch < order.to
+    is_here = defect.track_id == 1 and order.from <= section < order.to
     raised_by = @temporaries.first_where(it => {
       it.status(@hour) == "holding"
         and it.defect_at == placed.defect_at
@@ -143,7 +143,7 @@ fn Model.speed_on(self, stretch: Int, until_hour: Int) -> StretchSpeed {
         ),
       }
 
-      speed = StretchSpeed { stretch, mph, blame }
+      speed = SectionSpeed { section, mph, blame }
     }
   }
 
@@ -193,17 +193,17 @@ fn Model.lift(edit self, crew: Crew, at: Size) {
 fn Model.lift_stretch(edit self, crew: Crew, work: Work) {
   for pick in work.repairs { @repair(crew, pick % @defects.size) }
 
-  (track_id, worked_on) = (track_ids[work.track], stretches_between(work.from, work.to))
+  (track_id, worked_on) = (track_ids[work.track], sections_between(work.from, work.to))
   var lifted = List<Int>(), remaining = List<Int>()
   for edit placed in @placed {
     defect = @defects[placed.defect_at]
     if placed.is_lifted or defect.track_id != track_id { continue }
 
-    covered = stretches_between(placed.order.from, placed.order.to)
-    if defect.is_repaired and covered.all(stretch => worked_on.has(stretch)) {
+    covered = sections_between(placed.order.from, placed.order.to)
+    if defect.is_repaired and covered.all(section => worked_on.has(section)) {
       placed.is_lifted = true
       lifted.push(placed.id)
-    } else if covered.any(stretch => worked_on.has(stretch)) {
+    } else if covered.any(section => worked_on.has(section)) {
       remaining.push(placed.id)
     }
   }
@@ -213,11 +213,11 @@ fn Model.lift_stretch(edit self, crew: Crew, work: Work) {
   expect outcome(reply) == (lifted, remaining)
 
   // Whatever was lifted, no speed changes outside the stretch, or for an unrepaired defect.
-  for stretch, speed in served_speeds(crew) {
-    if speed == before[stretch] { continue }
+  for section, speed in served_speeds(crew) {
+    if speed == before[section] { continue }
 
-    expect track_id == 1 and worked_on.has(stretch)
-    expect before[stretch].blame is some(blame)
+    expect track_id == 1 and worked_on.has(section)
+    expect before[section].blame is some(blame)
       and crew.dispatcher.get("/defects/{blame.defect_id}/repair").status() == 200
   }
 }
@@ -331,30 +331,30 @@ fn Model.act(edit self, crew: Crew, action: Action) {
   }
 }
 
-// The stretches that a train covers between two posts, in the order that it meets them.
-fn stretches_between(from: Int, to: Int) -> List<Int> {
+// The sections that a train covers between two posts, in the order that it meets them.
+fn sections_between(from: Int, to: Int) -> List<Int> {
   List.filled_by((to - from).abs(), i => if from < to { from + i } else { from - 1 - i })
 }
 
 fn miles_at(reply: Reply, path: Str) -> Miles { json.decode<Miles>(reply.json_at(path)) }
 
-fn stretches_at(reply: Reply, path: Str) -> List<Int> {
+fn sections_at(reply: Reply, path: Str) -> List<Int> {
   ends = ["from", "to"].map(end => {
     mileposts.find(miles_at(reply, "{path}.{end}_milepost")) else panic("no range ends there")
   })
 
   expect ends[0] != ends[1]
-  stretches_between(ends[0], ends[1])
+  sections_between(ends[0], ends[1])
 }
 
-fn speeds_in(reply: Reply, segment: Str) -> List<StretchSpeed> {
-  (stretches, mph) = (stretches_at(reply, segment), reply.int_at("{segment}.mph"))
+fn speeds_in(reply: Reply, segment: Str) -> List<SectionSpeed> {
+  (sections, mph) = (sections_at(reply, segment), reply.int_at("{segment}.mph"))
   cause_count = reply.int_at("{segment}.causes.size")
   if cause_count == 0 {
-    return stretches.map(stretch => StretchSpeed { stretch, mph })
+    return sections.map(section => SectionSpeed { section, mph })
   }
 
-  var speeds = List<StretchSpeed>()
+  var speeds = List<SectionSpeed>()
   for i in 0..cause_count {
     cause = "{segment}.causes.{i}"
     blame = Blame {
@@ -366,28 +366,28 @@ fn speeds_in(reply: Reply, segment: Str) -> List<StretchSpeed> {
       eased_until: json.decode<Moment?>(reply.json_at("{cause}.eased_until")),
     }
 
-    for stretch in stretches_at(reply, cause) { speeds.push(StretchSpeed { stretch, mph, blame }) }
+    for section in sections_at(reply, cause) { speeds.push(SectionSpeed { section, mph, blame }) }
   }
 
-  expect speeds.map(speed => speed.stretch) == stretches
+  expect speeds.map(speed => speed.section) == sections
   speeds
 }
 
-// What the server gives now, for each stretch of track 1.
-fn served_speeds(crew: Crew) -> List<StretchSpeed> {
+// What the server gives now, for each section of track 1.
+fn served_speeds(crew: Crew) -> List<SectionSpeed> {
   reply = crew.dispatcher.get("/tracks/1/speeds")
   List.filled_by(reply.int_at("segments.size"), i => speeds_in(reply, "segments.{i}")).join([])
 }
 
 // No train outruns a restriction in force unless a supervisor approved a record that named it.
-fn Model.check_easings_were_shown(self, speeds: [StretchSpeed], until_hour: Int) {
+fn Model.check_easings_were_shown(self, speeds: [SectionSpeed], until_hour: Int) {
   for placed in @placed {
     order = placed.order
     if placed.is_lifted or placed.start_hour > until_hour or track_ids[order.track] != 1 {
       continue
     }
 
-    if speeds.any(it => order.from <= it.stretch < order.to and it.mph > limits[order.limit]) {
+    if speeds.any(it => order.from <= it.section < order.to and it.mph > limits[order.limit]) {
       expect @temporaries.any(it => it.status(@hour) == "holding" and it.shown_ids.has(placed.id))
     }
   }
@@ -400,7 +400,7 @@ fn Model.check_trip(self, crew: Crew, trip: Trip) {
   reply = crew.dispatcher.get("/tracks/1/speeds?{query}")
 
   segments = List.filled_by(reply.int_at("segments.size"), i => speeds_in(reply, "segments.{i}"))
-  expected = stretches_between(trip.from, trip.to).map(stretch => @speed_on(stretch, until_hour))
+  expected = sections_between(trip.from, trip.to).map(section => @speed_on(section, until_hour))
   @check_easings_were_shown(segments.join([]), max(@hour, until_hour))
   expect segments == expected.chunks_by(speed => speed.mph).map(chunk => copy chunk)
   expect reply.int_at("normal_mph") == @normal_mph[1]
@@ -447,7 +447,7 @@ fn compare_with_model(actions: [Action], trip: Trip) {
   })
 }
 
-test "the server agrees with a stretch-by-stretch model" (
+test "the server agrees with a section-by-section model" (
   orders: Orders,
   actions: Actions,
   trip: Trip,
