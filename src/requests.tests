@@ -108,6 +108,32 @@ test "a trip's query may escape its names and have empty parts, but not repeat a
   })
 }
 
+test "a HEAD request is held to the same query names as its GET" {
+  with_crew(crew => {
+    expect crew.dispatcher.call("HEAD", "/defects?repaired=true&limit=1", "").status() == 200
+    expect crew.dispatcher.call("HEAD", "/defects?lifted=true", "").status() == 400
+  })
+}
+
+test "an unknown name is refused after a missing token, and before a bad id or a large body" {
+  with_crew(crew => {
+    for (role, method, path, body) in writes {
+      expect anonymous().call(method, "{path}?extra=1", body).status() == 401
+
+      // The library tests for the admin as it finds the caller, and the other roles come later.
+      by_dispatcher = crew.dispatcher.call(method, "{path}?extra=1", body)
+      expect by_dispatcher.status() == if role == :admin { 403 } else { 400 }
+
+      (client, bad_path) = (crew.member(role), path.replace("/1", "/x").replace("/5", "/x"))
+      too_large = client.call(method, "{bad_path}?extra=1", body.pad_end(65_537))
+      expect is_refused(too_large, 400, "unknown_name")
+      if body == "" {
+        expect is_refused(client.call(method, bad_path, `{"extra":1}`), 400, "unknown_name")
+      }
+    }
+  })
+}
+
 test "only the health check needs no token, and it ignores its query" {
   with_defect_at(11, _ => {
     stranger = with_token("stranger", "a token that was never issued")
