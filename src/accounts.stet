@@ -6,11 +6,11 @@ import server/auth
 import server/db { Page, Tx }
 import server/http { Created, SignedIn }
 import server/row
-import server/verbs { Verbs }
 import ./access { Account, Admin, Bearer, Role }
+import ./routes { Routes }
 import ./values { Name, Paging }
 
-pub fn add_routes(edit router: http.Router<Bearer>) {
+pub fn add_routes(edit router: any Routes of Bearer) {
   router.change("POST /accounts", add_account)
   router.read("GET /accounts", list_accounts)
   router.read("GET /accounts/:id", show_account)

@@ -6,12 +6,12 @@ import server/db { Page, Tx }
 import server/http { Created, SignedIn }
 import server/row
 import server/row_ids { Id }
-import server/verbs { Verbs }
 import ./access { Bearer, Defects, Inspector }
+import ./routes { Routes }
 import ./tracks { Track }
 import ./values { Description, Milepost, Paging }
 
-pub fn add_routes(edit router: http.Router<Bearer>) {
+pub fn add_routes(edit router: any Routes of Bearer) {
   router.change("POST /tracks/:track_id/defects", log_defect)
   router.read("GET /defects", list_defects)
   router.read("GET /defects/:id", show_defect)
@@ -44,10 +44,10 @@ fn log_defect(inspector: Inspector, edit tx: Tx, track_id: Int, new: NewDefect) 
     """)))
 }
 
-pub data Filter { track_id: Int? = none, repaired: Bool? = none }
+data Filter { track_id: Int? = none, repaired: Bool? = none }
 
 // A blank filter is refused, and not taken to mean every row.
-pub Filter is http.Query { null_is_none = false }
+Filter is http.Query { null_is_none = false }
 
 fn list_defects(_: SignedIn<Bearer>, filter: Filter, paging: Paging) -> Page<Defect> {
   var rows = access.defects()

@@ -15,6 +15,7 @@ import ./defects
 import ./repairs
 import ./requests
 import ./restrictions
+import ./routes { Catalog, Routes }
 import ./speeds
 import ./temporary_repairs
 import ./tracks
@@ -25,7 +26,7 @@ claim before access.restrictions_to_place(_) inside db.change {
   restrictions.NewRestriction.check_protects returned _
 }
 
-fn add_routes(edit router: http.Router<Bearer>) {
+fn add_routes(edit router: any Routes of Bearer) {
   accounts.add_routes(edit router)
   tracks.add_routes(edit router)
   defects.add_routes(edit router)
@@ -33,7 +34,6 @@ fn add_routes(edit router: http.Router<Bearer>) {
   repairs.add_routes(edit router)
   temporary_repairs.add_routes(edit router)
   speeds.add_routes(edit router)
-  router.health("/healthz", () => true)
 }
 
 // HOSTS lists the names that the server answers to, and DATABASE_URL names the database.
@@ -47,6 +47,7 @@ pub fn main() {
   }
 
   http_config = http.Config { max_body: requests.max_body, staff_role: Int(Role.admin) }
+  strict = requests.Strict { catalog: Catalog(add_routes) }
 
   // Check the settings first, since a migration can't be undone.
   http_config.validate(host)
@@ -66,8 +67,11 @@ pub fn main() {
         http_config,
         request => access.sign_in(request, admin_token),
         http.json_errors,
-        add_routes,
-        order: requests.Strict {},
+        router => {
+          add_routes(edit router)
+          router.health("/healthz", () => true)
+        },
+        order: strict,
       )
     }
   })

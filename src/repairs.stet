@@ -5,12 +5,12 @@ import sql { Row }
 import server/db { Tx }
 import server/http { Created, SignedIn }
 import server/row_ids { Id }
-import server/verbs { Verbs }
 import ./access { Bearer, Defects, Inspector }
 import ./defects { Defect }
+import ./routes { Routes }
 import ./values { Description }
 
-pub fn add_routes(edit router: http.Router<Bearer>) {
+pub fn add_routes(edit router: any Routes of Bearer) {
   router.change("POST /defects/:defect_id/repair", record_repair)
   router.read("GET /defects/:defect_id/repair", show_repair)
 }

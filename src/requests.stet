@@ -1,18 +1,14 @@
 // Refuses the parts of a request that its route doesn't read, which the library would ignore. A
 // misspelled `until` would then hide a restriction, and a lift "tomorrow" would be made at once.
 import error
-import format
 import json
 import url
 import server/http
 import ./access { Bearer }
-import ./defects
-import ./restrictions
-import ./speeds
-import ./temporary_repairs
+import ./routes { Catalog }
 
 // The library's usual order of steps, with those refusals just after the caller is known.
-pub data Strict {}
+pub data Strict { catalog: Catalog }
 
 pub Strict is http.Order<Bearer> {
   fn answer(
@@ -24,9 +20,11 @@ pub Strict is http.Order<Bearer> {
     route = arrived.require_route()
     arrived.require_caller()
 
-    path = copy arrived.pattern(route)
-    check_query(arrived.request(), if route.writes { [] } else { query_names(path) })
-    if not reads_body(route, path) {
+    inputs = @catalog.inputs(route.method, arrived.pattern(route))
+    check_query(arrived.request(), inputs.query_names)
+
+    // The library refuses an unknown field in a body that a handler reads.
+    if not inputs.has_body {
       arrived.read_body(steps, max_body)
       check_no_fields(arrived.body())
     }
@@ -36,32 +34,6 @@ pub Strict is http.Order<Bearer> {
 }
 
 pub const max_body = 65_536
-
-const trip_names = names_in<speeds.Trip>()
-const paging_names: List<Text> = ["after", "limit"]
-const defect_names = names_in<defects.Filter>() + paging_names
-const restriction_names = names_in<restrictions.Filter>() + paging_names
-const temporary_repair_names = names_in<temporary_repairs.Filter>() + paging_names
-
-fn names_in<T: http.Query>() -> List<Text> {
-  format.names_of<T, http.InQuery>().map(name => copy name)
-}
-
-table query_names(path: Str) -> [Text] {
-  "/tracks/:track_id/speeds" => trip_names
-  "/defects"                 => defect_names
-  "/restrictions"            => restriction_names
-  "/temporary-repairs"       => temporary_repair_names
-  "/accounts" or "/tracks"   => paging_names
-  else                       => []
-}
-
-// The library refuses an unknown field in a body that a handler reads.
-fn reads_body(route: http.Match, path: Str) -> Bool {
-  route.writes
-    and path is not ("/restrictions/:id/lift" | "/temporary-repairs/:id/approve"
-      | "/temporary-repairs/:id/withdraw" | "/accounts/:id/token")
-}
 
 fn check_query(request: http.Request, known: [Text]) {
   (_, query) = request.target().cut('?')

@@ -5,15 +5,15 @@ import sql { Row }
 import server/db { Page, Tx }
 import server/http { Created, SignedIn }
 import server/row
-import server/verbs { Verbs }
 import ./access { Bearer, Inspector, Supervisor }
 import ./database
 import ./defects { Defect }
 import ./repairs
+import ./routes { Routes }
 import ./tracks { Track }
 import ./values { Milepost, Mph, Paging }
 
-pub fn add_routes(edit router: http.Router<Bearer>) {
+pub fn add_routes(edit router: any Routes of Bearer) {
   router.change("POST /defects/:defect_id/restrictions", place)
   router.change("POST /restrictions/:id/lift", lift)
   router.change("POST /tracks/:track_id/lift", lift_stretch)
@@ -145,10 +145,10 @@ fn lift_stretch(
   LiftReport { lifted, remaining }
 }
 
-pub data Filter { track_id: Int? = none, defect_id: Int? = none, lifted: Bool? = none }
+data Filter { track_id: Int? = none, defect_id: Int? = none, lifted: Bool? = none }
 
 // A blank filter is refused, and not taken to mean every row.
-pub Filter is http.Query { null_is_none = false }
+Filter is http.Query { null_is_none = false }
 
 fn list_restrictions(_: SignedIn<Bearer>, filter: Filter, paging: Paging) -> Page<Restriction> {
   var rows = access.restrictions()

@@ -4,30 +4,26 @@ import json { Json }
 import sql { Row }
 import server/db { Tx }
 import server/http { SignedIn }
-import server/verbs { Verbs }
 import ./access { Bearer }
 import ./briefing { Easing, InForce, Route, SegmentView }
 import ./database
 import ./governing { Span }
+import ./routes { Routes }
 import ./temporary_repairs
 import ./tracks { Track }
 import ./values { Milepost, Mph }
 
-pub fn add_routes(edit router: http.Router<Bearer>) {
+pub fn add_routes(edit router: any Routes of Bearer) {
   router.read("GET /tracks/:track_id/speeds", show_speeds)
 }
 
 // A trip goes from one milepost to the other, up or down. By default it's the whole track. With
 // `until`, the restrictions that are due to start by then count too, and the easings that expire by
 // then don't.
-pub data Trip {
-  from_milepost: Milepost? = none,
-  to_milepost: Milepost? = none,
-  until: Moment? = none,
-}
+data Trip { from_milepost: Milepost? = none, to_milepost: Milepost? = none, until: Moment? = none }
 
 // A blank `until` is refused, since ignoring it could hide a restriction.
-pub Trip is http.Query { null_is_none = false }
+Trip is http.Query { null_is_none = false }
 
 data Speeds is Json {
   track_id: Int,

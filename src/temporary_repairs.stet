@@ -7,16 +7,16 @@ import server/db { Page, Tx }
 import server/http { Created, SignedIn }
 import server/row
 import server/row_ids { Id }
-import server/verbs { Verbs }
 import ./access { Bearer, Inspector, Supervisor, TemporaryRepairs }
 import ./briefing { Easing }
 import ./database
 import ./defects
 import ./repairs
+import ./routes { Routes }
 import ./tracks { Track }
 import ./values { Description, MovingMph, Mph, Paging }
 
-pub fn add_routes(edit router: http.Router<Bearer>) {
+pub fn add_routes(edit router: any Routes of Bearer) {
   router.change("POST /defects/:defect_id/temporary-repairs", record)
   router.change("POST /temporary-repairs/:id/approve", approve)
   router.change("POST /temporary-repairs/:id/withdraw", withdraw)
@@ -214,10 +214,10 @@ fn Status.check_not_ended(self) {
   }
 }
 
-pub data Filter { track_id: Int? = none, defect_id: Int? = none, status: Status? = none }
+data Filter { track_id: Int? = none, defect_id: Int? = none, status: Status? = none }
 
 // A blank filter is refused, and not taken to mean every row.
-pub Filter is http.Query { null_is_none = false }
+Filter is http.Query { null_is_none = false }
 
 fn list_temporary_repairs(
   _: SignedIn<Bearer>,

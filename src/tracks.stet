@@ -5,11 +5,11 @@ import sql { Row }
 import server/db { Page, Tx }
 import server/http { Created, SignedIn }
 import server/row_ids { Id }
-import server/verbs { Verbs }
 import ./access { Admin, Bearer, Tracks }
+import ./routes { Routes }
 import ./values { Milepost, MovingMph, Mph, Name, Paging }
 
-pub fn add_routes(edit router: http.Router<Bearer>) {
+pub fn add_routes(edit router: any Routes of Bearer) {
   router.change("POST /tracks", add_track)
   router.read("GET /tracks", list_tracks)
   router.read("GET /tracks/:id", show_track)
