@@ -1,22 +1,18 @@
 # Track Defect Restrictions
 
-An HTTP service on Postgres that tracks rail defects and overlapping speed restrictions, and works out the governing limit for every stretch of track. Inspectors log defects, place restrictions and record repairs, including temporary ones. Supervisors approve temporary repairs and lift restrictions, singly or over a whole stretch. Dispatchers ask for the speed on each segment of a trip.
+This is an HTTP service on Postgres that tells a railroad how fast its trains may run over damaged track. An inspector who finds a *defect*, such as a cracked rail, logs it by milepost and places a speed *restriction* over it. Restrictions may overlap, and the lowest limit governs. A dispatcher asks for the speed on each segment of a trip, and is told which restriction and defect are responsible. Once the defect's repair is on record, a supervisor lifts the restriction.
+
+Until then, an inspector can record a *temporary repair*, such as joint bars on a broken rail. Once a supervisor approves it, it's *holding*, and it *eases* the defect's restrictions, which means that it raises their limits to its own speed until it expires.
 
 ## Running it
-Postgres 14 or later has to be installed. This builds the server and runs it at http://127.0.0.1:8080, on a development database:
+You need Postgres 14 or later, curl and jq. These commands build the server, start it at http://127.0.0.1:8080 on a development database, and wait for it.
 
     export ADMIN_TOKEN=$(openssl rand -hex 16)
     stet build
     kit/bin/with-database tmp/main &
+    curl -s --retry 60 --retry-delay 1 --retry-connrefused 127.0.0.1:8080/healthz; echo
 
-For production, build with `stet release`, and set `DATABASE_URL`, `ADMIN_TOKEN`, and if need be `HOST`, `PORT` and `HOSTS` (the names that it answers to). It creates its own tables, and several copies can share a database.
-
-**Admin: starts and expiries go by the database's clock, so don't let it be set back.** If it goes back to before a scheduled restriction's start, that restriction is no longer in force, even if it was the one that kept trains to a holding temporary repair's speed. If it goes back to before a temporary repair's expiry, that one is no longer expired. So a renewal that had already expired when the holding one was withdrawn is pending again.
-
-**Admin: restoring a backup undoes all that was saved since.** That brings back withdrawn temporary repairs and revoked tokens, so have them withdrawn and revoked again.
-
-## An example
-This needs curl and jq.
+While that database is still empty, this example takes a cracked rail from its finding to its lift.
 
     api() { curl -s "127.0.0.1:8080$2" -H "Authorization: Bearer $1" ${3:+--json} ${3:+"$3"}; echo; }
     hire() {
@@ -45,90 +41,121 @@ This needs curl and jq.
     # 60 mph to milepost 10, then 30 to 15, then 60
     api $DEE '/tracks/1/speeds?from_milepost=5&to_milepost=20'
 
-A segment looks like this. Its `causes` cover it end to end, and are empty at normal speed.
-
-    {"from_milepost": 14.500, "to_milepost": 15.500, "mph": 10, "causes": [
-      {"from_milepost": 14.500, "to_milepost": 15.500, "restriction_id": 2,
-       "defect_id": 2, "defect_milepost": 14.800, "defect_description": "cracked rail",
-       "temporary_repair_id": null, "eased_until": null}]}
+For production, build with `stet release`, and set `DATABASE_URL` and an `ADMIN_TOKEN` of at least 16 bytes. You can also set `HOST`, `PORT` and `HOSTS`, which lists the names that the server answers to. It creates its own tables, and several copies can share a database.
 
 ## Routes
-Send `Authorization: Bearer TOKEN`. Every role can read, and each write is for one role.
-
-**The admin is trusted with everyone's tokens.** They see each one that they issue, so alone they could record a repair and a lift in other people's names. The database keeps no history of tokens, and of a track's past normal speeds only the highest.
-
-**Admin: before you raise a normal speed above the track's `highest_normal_mph`, have its unrepaired defects inspected.** `GET /defects?track_id=…&repaired=false` lists them. The raise isn't refused, and until it's made, no restriction can be placed at or above that highest speed. So a defect that's safe at 60 and no faster has no restriction on a 60 mph track, and after a raise to 79, trains cross it at 79 until an inspector places one. Have them ready to do that as soon as you raise it.
+Send `Authorization: Bearer TOKEN`. Each write is for one role, and every role can read.
 
 | Write | Who | Body |
 |-|-|-|
 | `POST /accounts` | admin | `name`, `role` (`inspector`, `supervisor` or `dispatcher`) |
-| `POST /accounts/:id/token` | admin | None. It shows a new token once, and ends the last one |
+| `POST /accounts/:id/token` | admin | None |
 | `DELETE /accounts/:id/token` | admin | None |
 | `POST /tracks` | admin | `name`, `from_milepost`, `to_milepost`, `normal_mph` |
 | `PATCH /tracks/:id` | admin | `normal_mph` |
 | `POST /tracks/:id/defects` | inspector | `milepost`, `description` |
 | `POST /defects/:id/restrictions` | inspector | `from_milepost`, `to_milepost`, `mph`, and optionally `starts_at` |
 | `POST /defects/:id/repair` | inspector | `description` |
+| `POST /defects/:id/temporary-repairs` | inspector | `description`, `mph` (at least 1), `expires_at` |
+| `POST /temporary-repairs/:id/withdraw` | inspector | None |
+| `POST /temporary-repairs/:id/approve` | supervisor | None |
 | `POST /restrictions/:id/lift` | supervisor | None |
 | `POST /tracks/:id/lift` | supervisor | `from_milepost`, `to_milepost` |
-| `POST /defects/:id/temporary-repairs` | inspector | `description`, `mph` (at least 1), `expires_at` |
-| `POST /temporary-repairs/:id/approve` | supervisor | None |
-| `POST /temporary-repairs/:id/withdraw` | inspector | None |
 
 | Read | Optional query |
 |-|-|
-| `GET /tracks/:id/speeds` | `from_milepost` and `to_milepost`, which default to the track's ends, and `until` |
+| `GET /tracks/:id/speeds` | `from_milepost`, `to_milepost`, `until` |
 | `GET /tracks`, `/tracks/:id`, `/accounts`, `/accounts/:id` | |
 | `GET /defects`, `/defects/:id`, `/defects/:id/repair` | For the list, `track_id` and `repaired=true` or `false` |
 | `GET /restrictions`, `/restrictions/:id` | For the list, `track_id`, `defect_id` and `lifted=true` or `false` |
 | `GET /temporary-repairs`, `/temporary-repairs/:id` | For the list, `track_id`, `defect_id` and `status` |
 | `GET /healthz` | It needs no token, ignores its query, and doesn't check the database |
 
-- **Mileposts** are in miles, from 0 to 99999.999, with at most three decimal places. **Speeds** are whole mph up to 500, and a restriction of 0 stops trains.
-- **A range** is the ground between its two mileposts. So 10–15 and 15–20 meet without overlapping, and a trip that ends at 10 enters neither. A trip may run down the mileposts, and its segments come in the order that the train meets them.
-- **A trip** stays on one track, which has one normal speed. A longer journey is one request for each track.
-- **A restriction** is in force at once, or from its `starts_at` (RFC 3339), until it's lifted. A start that's more than 90 days (2,160 hours) after the placing gets 400 `starts_too_late`. To plan a trip, give its arrival time as `until`, however distant, and restrictions that start by then count too.
-- **A track's name** is saved and shown exactly as sent, but gets 409 `name_taken` if it matches another track's. Matching ignores the case of the letters A to Z, and leaves out every space, tab, carriage return, line feed and no-break space (U+00A0). All other characters are compared exactly. So "Main 1" matches "MAIN1" but not "Main-1", and "Évry" and "évry" are two tracks.
-- **A track's record** shows `highest_normal_mph`, the highest normal speed that it has ever had. No caller can set it, and it never falls. A restriction at or above it is refused as `not_slower`. So one can be placed while the normal speed is lowered, and governs once that's raised above it.
-- **Records** name people by account id, as in `placed_by` and `lifted_by`.
-- **Lists** reply with up to 100 `items`, or `limit`. If there's a `next`, pass it as `after`.
-- **Anything else in a query or a body is refused,** and so is a blank filter. A route that takes no body accepts `{}`.
-- **A refusal** is JSON with an `error`, and often a `code` or a `field`.
-- **To retry a write safely,** send an `Idempotency-Key` header. **Every key lasts 24 hours,** and after that a retry is done again. Until then it changes nothing, and gets the first reply. A write that was refused uses up no key, and a different request under a used one gets 409 `key_reused`.
-- **A retried token change** changes nothing either. A revocation gets 204. An issue gets 409 `already_done` and shows no token, so an admin who lost the reply issues again under a new key. Without a key, each is done every time that it's sent.
+Mileposts are in miles, from 0 to 99999.999, with at most three decimal places. A range is the ground between two of them, so 10–15 and 15–20 meet without overlapping. Speeds are whole mph up to 500, and times are in RFC 3339. Records name people by account id, as in `placed_by`.
 
-## Undoing a mistaken restriction
-**Inspectors: any recorded repair counts as real, whatever its description says.** The defect leaves `repaired=false` for good, and all of its restrictions can be lifted, the right ones too. Even a mistaken restriction needs that repair before it's lifted, so if the defect hasn't been mended, keep to this order:
+A list has up to 100 `items`, or a `limit` from 1 to 100. If it has a `next`, pass that as `after`. Anything else in a query or a body is refused, and so is a blank filter, but a route that takes no body accepts `{}`. A refusal is JSON with an `error`, and often a `code` or a `field`.
+
+To retry a write safely, send an `Idempotency-Key` header. A retry then changes nothing, and gets the first reply. **A key lasts 24 hours, and after that a retry is done again.** A refused write uses up no key, and a different request under a used one gets 409 `key_reused`.
+
+## For dispatchers
+A trip stays on one track, so a longer journey takes one request for each. Its mileposts default to the track's ends, and it may run up or down them. Its segments come in the order that the train meets them, and a trip that ends at milepost 10 doesn't enter a restriction that begins there. A segment's `causes` cover it end to end, and are empty at normal speed.
+
+    {"from_milepost": 14.500, "to_milepost": 15.500, "mph": 10, "causes": [
+      {"from_milepost": 14.500, "to_milepost": 15.500, "restriction_id": 2,
+       "defect_id": 2, "defect_milepost": 14.800, "defect_description": "cracked rail",
+       "temporary_repair_id": null, "eased_until": null}]}
+
+A restriction's *limit* is its own `mph`, or while it's eased, the higher of that and the temporary repair's. Speeds, segments, causes and ties all go by that limit. If a temporary repair raised it for this trip, the cause has that one's id, and its expiry as `eased_until`.
+
+**Give the arrival time as `until`, or a restriction may start or an easing expire while the train is on its way.** Restrictions that start by then count too, however distant it is. An easing counts only if it expires later than the reply's `until`.
+
+## For inspectors
+### Defects and restrictions
+A defect has to be on its track, which includes both ends. It can have several restrictions, and one repair. Recording that repair changes no speed, but lets a supervisor lift them.
+
+A restriction is in force at once, or from its `starts_at`, until it's lifted. One of 0 mph stops trains. Placing it is refused for the first of these that applies.
+
+| Refusal | When |
+|-|-|
+| 400 `empty_range` | `from_milepost` isn't below `to_milepost` |
+| 400 `off_track` | The range leaves the defect's track |
+| 400 `misses_defect` | The range, with its ends, doesn't include the defect's milepost |
+| 400 `not_slower` | `mph` isn't below the track's `highest_normal_mph`, the highest normal speed that it has ever had |
+| 400 `starts_too_late` | It starts more than 90 days (2,160 hours) after the placing |
+| 409 `already_repaired` | The defect has been repaired, so log a new one |
+
+So a restriction can be placed while the normal speed is lowered, and it governs once that's raised above it.
+
+### Undoing a mistaken restriction
+**Any recorded repair counts as real, whatever its description says.** The defect leaves `repaired=false` for good, and all of its restrictions can be lifted, the right ones too. Even a mistaken restriction needs that repair before it's lifted, so if the defect hasn't been mended, keep to this order:
 1. Log the defect again.
-2. Place all of its right restrictions for the new defect, including any scheduled ones.
+2. Place all of its right restrictions for the new defect, including any scheduled ones. A temporary repair of the old defect won't ease them.
 3. Only then record the old defect's repair, and have a supervisor lift its restrictions.
 
-A temporary repair of the old defect doesn't ease the new one's restrictions.
+### Recording and withdrawing a temporary repair
+A temporary repair only raises limits, so first place a restriction that keeps trains to its speed. Recording it is refused for the first of these that applies.
 
-## Lifting a stretch
-`POST /tracks/:id/lift` lifts each of that track's unlifted restrictions that lies wholly within the stretch, ends included, and whose defect has a recorded repair. It may be in force, scheduled or eased. The lifts are saved together or not at all, under the caller and with one `lifted_at`.
+| Refusal | When |
+|-|-|
+| 400 `not_slower` | `mph` isn't below the track's `highest_normal_mph` |
+| 400 `bad_expiry` | `expires_at` isn't in the future, or is more than 720 hours away |
+| 409 `already_repaired` | The defect has been repaired |
+| 409 `not_restricted` | The defect has no restriction that has started and whose own `mph` is at or below this one's |
 
-The reply is 200, even with nothing to lift. It has two lists of restrictions' records, each in order of id and not paged.
-- **`lifted`** has those that this call lifted.
-- **`remaining`** has those that overlap the stretch and are still unlifted, including scheduled ones. One that only meets it at an end isn't listed.
+**Recording a slower temporary repair doesn't end a faster one that's holding. To slow trains at once, withdraw the faster one or place a restriction.** If one holds at 25 mph and you only record another at 10, trains are still given 25 while yours waits for approval.
 
-**Supervisors: a 200 doesn't mean that the stretch is clear, so read `remaining`.** Each restriction there reaches outside the stretch, or has no recorded repair for its defect.
+**Withdraw first, and then record any replacement.** Withdrawing one that's holding also withdraws all of its defect's pending ones, whatever their speeds, with the same `withdrawn_by` and `withdrawn_at`. The reply shows only the one that you named, and one that's being recorded at that moment may count as coming afterward. Withdrawing a pending one ends only that one.
 
-After the usual refusals, it gets 400 `empty_range` unless `from_milepost` is below `to_milepost`, and then 400 `off_track` unless both are on the track.
+## For supervisors
+### Approving a temporary repair
+**Before you approve one, check each restriction in its `raises_restriction_ids`.** Approving raises them all to its `mph`, even a stop that's scheduled for later. The list has those of its defect's restrictions that were already saved when it was recorded, and whose `mph` is below its own. It's in rising order, may be empty, and never changes.
 
-No one reply shows only some of a call's lifts as done. But each page of a list is read by itself, so the call may fall between two pages.
+### Lifting
+A restriction can be lifted once its defect has a recorded repair, and until then a lift by id gets 409 `not_repaired`. A second lift gets 409 `already_lifted`.
 
-## Temporary repairs
-A temporary repair, such as joint bars on a broken rail, lets trains move until the real repair. The defect stays unrepaired, can get new restrictions, and needs its repair before any lift. Recording that repair doesn't end a temporary one.
+`POST /tracks/:id/lift` lifts a whole *stretch* of track. It lifts each restriction that lies wholly within the stretch, ends included, and whose defect has a recorded repair, whether it's in force, scheduled or eased. The lifts are saved together or not at all, under the caller and with one `lifted_at`. No reply shows only some of them as done, but the call may fall between two pages of a list. After the usual refusals, a stretch gets 400 `empty_range` unless it runs up the mileposts, and then 400 `off_track` unless it's on the track.
 
-**Inspectors: recording a slower temporary repair doesn't end a faster one that's holding. To slow trains at once, withdraw the faster one or place a restriction.** If one holds at 25 mph and you only record another at 10, trains are still given 25 while yours waits for a supervisor's approval.
+The reply is 200, even with nothing to lift, and has two lists of records that are in order of id and not paged. `lifted` has those that this call lifted. `remaining` has those that overlap the stretch and are still unlifted, including scheduled ones, but not one that only meets it at an end.
 
-**Inspectors: withdraw first, and then record any replacement.** Withdrawing one that's holding also withdraws all of its defect's pending ones, whatever their speeds, with the same `withdrawn_by` and `withdrawn_at`. The reply shows only the one that you named. One that's being recorded at that moment may count as coming afterward. Withdrawing a pending one ends only that one.
+**A 200 doesn't mean that the stretch is clear, so read `remaining`.** Each restriction there reaches outside the stretch, or has no recorded repair for its defect.
 
-**Supervisors: before you approve one, check each restriction in its `raises_restriction_ids`.** Approving raises them all to its `mph`, even a stop that's scheduled for later. The list has those of its defect's restrictions that were already saved when it was recorded, and whose `mph` is below its own. It's in rising order, may be empty, and never changes.
+## For the admin
+**You're trusted with everyone's tokens.** You see each one that you issue, so alone you could record a repair and a lift in other people's names. The database keeps no history of tokens.
 
-- **Recording** is refused with the first that applies of 400 `not_slower`, at or above the track's `highest_normal_mph`; 400 `bad_expiry`, unless `expires_at` is in the future, by 720 hours at most; 409 `already_repaired`; and 409 `not_restricted`, unless its own defect has a restriction that has started, and whose own `mph` is at or below the temporary repair's. A temporary repair only raises limits, so place that restriction first.
-- **The record** has the three fields sent, `id`, `defect_id`, `raises_restriction_ids`, `recorded_by`, `recorded_at`, `approved_by`, `approved_at`, `withdrawn_by`, `withdrawn_at` (null until done) and `status`, which is the first of these that applies.
+Issuing a token shows it once, and ends the account's last one. Retried under its key, a revocation gets 204, and an issue gets 409 `already_done` with no token. So if you lost the reply, issue again under a new key. Without a key, each is done every time that it's sent.
+
+A track's name is saved and shown exactly as you send it, but gets 409 `name_taken` if it matches another track's. Matching ignores the case of the letters A to Z, and leaves out every space, tab, carriage return, line feed and no-break space (U+00A0). All other characters are compared exactly. So "Main 1" matches "MAIN1" but not "Main-1", and "Évry" and "évry" are two tracks.
+
+A track has one normal speed. Of its past ones, only `highest_normal_mph` is kept, which no caller can set and which never falls.
+
+**Before you raise a normal speed above `highest_normal_mph`, have the track's unrepaired defects inspected.** `GET /defects?track_id=…&repaired=false` lists them. The raise isn't refused, and until it's made, no restriction can be placed at or above that highest speed. So a defect that's safe at 60 and no faster has no restriction on a 60 mph track, and after a raise to 79, trains cross it at 79. Have an inspector ready to place one as soon as you raise it.
+
+**Starts and expiries go by the database's clock, so don't let it be set back.** If it goes back to before a scheduled restriction's start, that restriction is no longer in force, even if it was what kept trains to a holding temporary repair's speed. If it goes back to before a temporary repair's expiry, that one is no longer expired. So a renewal that had already expired when the holding one was withdrawn is pending again.
+
+**Restoring a backup undoes all that was saved since, so it brings back withdrawn temporary repairs and revoked tokens.** Have them withdrawn and revoked again.
+
+## A temporary repair's status
+Its record has the three fields that were sent, `id`, `defect_id`, `raises_restriction_ids`, and `recorded_by` and `recorded_at`. It has the same pair for `approved` and for `withdrawn`, which are null until that's done. Its `status` is the first of these that applies.
 
 | Status | When | Approving gets | Withdrawing gets |
 |-|-|-|-|
@@ -138,12 +165,18 @@ A temporary repair, such as joint bars on a broken rail, lets trains move until 
 | `holding` | It's approved | 409 `already_approved` | 200 |
 | `pending` | Otherwise | 200 | 200 |
 
-- **While it's holding, it eases** those of its own defect's restrictions that were already saved when it was recorded, including scheduled ones. An eased restriction's *limit* is the higher of its own `mph` and the temporary repair's. Speeds, segments, causes and ties all go by that limit, and the restriction's record doesn't change.
-- **A trip counts an easing** only if `expires_at` is later than the reply's `until`. So dispatchers should give the arrival time, or an easing may expire while the train is on its way.
-- **A cause** has the `temporary_repair_id`, and its expiry as `eased_until`, if that raised the restriction's limit for this trip. Otherwise both are null.
+While it's holding, it eases the restrictions in `raises_restriction_ids`, whose own records don't change. The defect stays unrepaired, can get new restrictions, and needs its repair before any lift. Recording that repair doesn't end a temporary one, and a pending one can still be approved afterward.
+
+## Limits
+- A request's body can have 65,536 bytes, and a larger one gets 413.
+- A trip over 10,000 unlifted restrictions takes about a second. From about 20,000 it may get a 507 or a 504, and then has to be asked for in parts.
+- Lifting a stretch of 10,000 restrictions takes a second or two, and can hold up other writes to that track. While those writes keep coming, one of 40,000 may get a 503 with nothing lifted.
+- A page of temporary repairs that each raise 100,000 restrictions gets a 500, and needs a lower `limit`.
+- A reply of over 1 MiB, or about 4,600 restrictions, isn't kept for a retry, which gets 409 `already_done`.
 
 ## What's proved, checked and tested
-**Proved of every answer about a trip's speeds** (`is_right` in src/briefing.stet, and the claims in src/speeds.stet). The server first finds the track, its restrictions in force, and the temporary repairs that ease them. These rules are proved of what it found:
+### Proved
+To answer a dispatcher, the server first finds the track, its restrictions in force, and the temporary repairs that ease them. These rules are proved of every answer, given what it found (`is_right` in src/briefing.stet, and the claims in src/speeds.stet).
 - No segment is faster than the normal speed, or than the limit of any restriction that overlaps it.
 - A restriction is eased exactly when a temporary repair was found for it that expires after the reply's `until`. Only then can a train cross it faster than its own `mph`, and never faster than the higher of the two speeds.
 - The segments run from the trip's start to its end, in the direction of travel, and neighbors never have the same speed.
@@ -151,44 +184,30 @@ A temporary repair, such as joint bars on a broken rail, lets trains move until 
 - A cause names a temporary repair and its expiry exactly when that raised its restriction's limit.
 - Where restrictions with equal limits overlap, the one that was placed first (the lowest id) is named.
 - The reply's `until` is the later of the one that was asked for and `as_of`. The search for restrictions is given that time, and the trip's track and ground.
+- Working out the segments always ends, and never panics, though it can run out of memory.
 
-**The finding is only tested,** both the SQL and the code that gathers its rows. So no proof says that:
-- the normal speed and the track's ends are those of the track that was asked for;
-- every restriction in force is counted, and no other, each with its own defect;
-- a temporary repair is found for a restriction exactly when it's holding, is of the same defect, and was recorded after it.
-
-Reading the request and writing the JSON are only tested too. So is that `as_of` is the present, and that a valid request gets an answer at all.
-
-**Also proved:**
-- Working out the segments always ends, and never panics, though it can run out of memory (see below).
+These are proved of the checks on a request.
 - A trip's mileposts are accepted exactly when they differ and are both on the track.
-- A restriction passes its input check exactly when it has a length, lies on its track, reaches its defect and is below the track's `highest_normal_mph`. No route can place one unless that check has passed in the same transaction. That it saves the values that it checked is only tested.
-- A temporary repair passes its input check exactly when it's below the track's `highest_normal_mph`, and expires after the time that the check is given, by 720 hours at most. That the route makes this check, at the present time, is only tested.
-- A stretch to lift passes its input check exactly when it runs up the mileposts and lies on its track. That the route makes this check is only tested, and so is which restrictions it lifts and reports.
+- A restriction passes its check exactly when it has a length, lies on its track, reaches its defect and is below the track's `highest_normal_mph`. No route can place one unless that check has passed in the same transaction. That it saves the values that it checked is only tested.
+- A temporary repair passes its check exactly when it's below the track's `highest_normal_mph`, and expires after the time that the check is given, by 720 hours at most. That the route makes this check, at the present time, is only tested.
+- A stretch passes its check exactly when it runs up the mileposts and lies on its track. That the route makes this check is only tested.
 - A signed-in caller is admitted as an inspector or a supervisor, under their own id, exactly when they have that role and their token passes a second check. That this check refuses a revoked or replaced token is only tested, and so is finding the account for a token.
 
-**Checked by the database at run time,** whichever program writes, unless that program drops or disables the rules:
+### Checked by the database
+The database checks these at run time, whichever program writes, unless that program drops or disables the rules.
 - A lifted restriction's defect has a repair, and a repaired defect gets no new restriction or temporary repair.
-- A new restriction's `starts_at` is at most 2,160 hours after its `placed_at`, and a temporary repair expires within 720 hours after its `recorded_at`.
+- A new restriction starts at most 2,160 hours after its `placed_at`, and a temporary repair expires within 720 hours after its `recorded_at`.
 - A new temporary repair's defect has a restriction that has started by its `recorded_at`, with an `mph` at or below its own.
 - A new track's name matches no other track's.
 - No account, track, defect, repair, temporary repair or restriction is deleted or truncated.
 - No defect, repair or restriction is updated, apart from one lift of a restriction. An account's name and role never change, and nor do a track's name and extent.
 - A temporary repair changes only by one approval and one withdrawal, and never after its withdrawal.
 - A track's `highest_normal_mph` rises with its normal speed, and nothing else changes it.
-- A new defect, restriction, repair, temporary repair or withdrawal names an inspector, and a new lift or approval names a supervisor.
+- A new defect, restriction, repair, temporary repair or withdrawal names an inspector, and a new lift or approval names a supervisor. The database doesn't know who is calling, so the server checks on every call that this is the caller (src/access.stet).
 
-The database doesn't know who is calling. That each of those names the caller is **checked on every call** by this server, in src/access.stet.
+### Only tested
+**Finding what a trip depends on is only tested,** both the SQL and the code that gathers its rows. No proof says that the right track was found, that every restriction in force is counted with its own defect and no other is, or that a temporary repair is found for just the restrictions that it eases. Nor does one say that `as_of` is the present, or that a valid request gets an answer at all.
 
-**Only tested,** besides the above: who may call each route, that a lift leaves the other restrictions in force, a temporary repair's status and what that refuses, that trains keep to a holding one's speed, which ones a withdrawal ends, what's in `raises_restriction_ids`, that a retry isn't done twice, that every route refuses what it doesn't read, that text is saved exactly as it was sent, that a start within 90 days and a name that matches no other are accepted, the order of refusals, and that no reply depends on someone else's token.
-- The server is compared with a section-by-section model, through placings, repairs, lifts by id and by stretch, temporary repairs, approvals, withdrawals, changes of normal speed, passing time and restarts. That test also checks that lifting a stretch changes no speed outside it, or for an unrepaired defect. It checks too that trains keep to a holding temporary repair's speed at its unrepaired defect, that none of the defect's can be made to hold once that's withdrawn, and that no restriction is eased unless the approved record named it.
-- Every write is retried under its key after each other write, and has to change nothing.
-- Generated cases try histories of normal speeds, starts in any time zone, and spellings of tracks' names.
-- Other tests race lifts by id and by stretch, two matching names, two approvals, an approval against a withdrawal, a withdrawal against its renewal's recording or approval, two issues of a token under one key, a placing against a temporary repair, either of those against its defect's repair, each record's write against the end of its token, and writes against a dispatcher's reads. They also try crashes, a lost database, generated requests, and upgrades from earlier releases' tables, including ones with matching names, a distant start and older temporary repairs.
-- A script runs two real servers with 5,000 restrictions on one track, and races issues of a token, approvals, withdrawals and lifts of the whole track between them.
+Nothing else is proved either. Among what's only tested are reading requests and writing replies, refusing what a route doesn't read, who may call each route, the order of refusals, which restrictions a lift takes and leaves, a temporary repair's status and `raises_restriction_ids`, that trains keep to a holding one's speed, what a withdrawal ends, and that a retry isn't done twice.
 
-The work for a trip grows with the square of the unlifted restrictions on it. With the longest descriptions, 10,000 took about a second, and 20,000 nested ones ran out of memory and got a 507. With short descriptions, 40,000 took 8 s, and 100,000 got a 504 after 30 s. Such a trip has to be asked for in parts. Other requests were still answered within 0.1 s. Easing 10,000 nested restrictions took 0.4 s with five temporary repairs on record for each, and 1.5 s when they all shared one defect that had 1,000.
-
-A temporary repair's record grows with the restrictions that it raises. With 100,000, recording, approving and withdrawing each took under a second. A page of 100 records took 2 s with 10,000 each. With 100,000 each it got a 500, and needed a lower `limit`. Withdrawing 100,000 pending ones along with a holding one took 2 s.
-
-Lifting a stretch took 0.03 s for 150 restrictions, 0.8 s for 10,000 and 9 s for 100,000. While an inspector kept writing to that track, 10,000 took 1.8 s and held those writes up for 0.8 s, and 40,000 got a 503 with nothing lifted. A reply of over 1 MiB, or about 4,600 records, isn't kept for a retry under its `Idempotency-Key`, which gets 409 `already_done`.
+`stet test --scripts` runs the tests. They compare the server with a separate model through generated histories, race requests against each other, and try crashes, a lost database and upgrades from earlier releases. One script runs two real servers with 5,000 restrictions on a track.
