@@ -87,7 +87,7 @@ A trip stays on one track, so a longer journey takes one request for each. Its m
 
 A restriction's *limit* is its own `mph`, or while it's eased, the higher of that and the temporary repair's. Speeds, segments, causes and ties all go by that limit. If a temporary repair raised it for this trip, the cause has that one's id, and its expiry as `eased_until`.
 
-**Give the arrival time as `until`, or a restriction may start or an easing expire while the train is on its way.** Restrictions that start by then count too, however distant it is. An easing counts only if it expires later than the reply's `until`.
+**Give the arrival time as `until`, or a restriction may start or an easing expire while the train is on its way.** Restrictions that start by then count too, however distant it is. An easing counts only if it expires later than that. Speeds are never given for the past, so an `until` that has passed counts as now, and the reply's `as_of` and `until` say which times were used.
 
 ## For inspectors
 ### Defects and restrictions
@@ -142,7 +142,7 @@ The reply is 200, even with nothing to lift, and has two lists of records that a
 ## For the admin
 **You're trusted with everyone's tokens.** You see each one that you issue, so alone you could record a repair and a lift in other people's names. The database keeps no history of tokens.
 
-Issuing a token shows it once, and ends the account's last one. Retried under its key, a revocation gets 204, and an issue gets 409 `already_done` with no token. So if you lost the reply, issue again under a new key. Without a key, each is done every time that it's sent.
+Someone with a new role or a misspelled name needs a new account. Issuing a token shows it once, and ends the account's last one. Retried under its key, a revocation gets 204, and an issue gets 409 `already_done` with no token. So if you lost the reply, issue again under a new key. Without a key, each is done every time that it's sent.
 
 A track's name is saved and shown exactly as you send it, but gets 409 `name_taken` if it matches another track's. Matching ignores the case of the letters A to Z, and leaves out every space, tab, carriage return, line feed and no-break space (U+00A0). All other characters are compared exactly. So "Main 1" matches "MAIN1" but not "Main-1", and "Évry" and "évry" are two tracks.
 
