@@ -162,7 +162,7 @@ fn find_in_force(edit tx: Tx, track_id: Int, span: Span, until: Moment) -> List<
     }
   }
 
-  // Counting a defect's temporary repairs goes by an index, so Postgres never reads all of them.
+  // The count has Postgres look up each defect in an index, and not read every temporary repair.
   found = tx.all<Found>("""
     select restriction.id, from_milepost, to_milepost, mph, defect_id,
       defect.milepost as defect_milepost, defect.description as defect_description,
